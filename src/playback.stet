@@ -1,0 +1,49 @@
+// A classroom's record of which packets came in time to be played.
+import ./schedule { PacketNumber, Schedule, Stripe }
+
+pub type Fate = missing | played | late
+
+pub type Playback {
+  pub readonly schedule: Schedule,
+  pub readonly fates: List<List<Fate>>,  // by stripe, and then by packet number
+}
+
+pub fn Playback.new(schedule: Schedule) -> Playback {
+  claim result.schedule == schedule
+  claim every stripe in result.fates {
+    every fate in stripe { fate == :missing }
+  }
+
+  Playback {
+    schedule,
+    fates: List.filled(schedule.stripes, List.filled(schedule.packets, Fate.missing)),
+  }
+}
+
+// Records a packet's arrival, and returns whether this is its first copy.
+pub fn Playback.receive(edit self, stripe: Stripe, number: PacketNumber, now: Duration) -> Bool {
+  require stripe < @fates.size and number < @fates[stripe].size
+  claim result == (old @fates[stripe][number] == :missing)
+
+  // The first copy settles a packet's fate, and no other packet's.
+  claim if result {
+    @fates[stripe][number] == if now <= @schedule.deadline(number) { Fate.played } else { :late }
+  }
+
+  claim if not result { @fates == old @fates }
+  claim @schedule == old @schedule and @fates.size == old @fates.size
+  claim every s in 0..@fates.size {
+    @fates[s].size == (old @fates)[s].size and every n in 0..@fates[s].size {
+      if s != stripe or n != number { @fates[s][n] == (old @fates)[s][n] }
+    }
+  }
+
+  if @fates[stripe][number] != :missing { return false }
+  @fates[stripe][number] = if now <= @schedule.deadline(number) { :played } else { :late }
+  true
+}
+
+// How many stripes of one moment of the lecture came in time.
+pub fn Playback.stripes_played(self, number: PacketNumber) -> Int {
+  @fates.count(stripe => stripe[number] == :played)
+}
