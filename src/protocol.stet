@@ -1,0 +1,41 @@
+// What nodes say to each other, and how long they wait. Every message is about one stripe's tree.
+import ./schedule { PacketNumber, Stripe }
+
+// Centers are numbered from 1.
+pub type NodeId = Size
+pub const institute_id: NodeId = 0
+
+// How many children a node can feed in one tree. A center that only watches a stripe has 0.
+pub type Strength = Size
+
+// A center takes a new ticket each time it asks for a place, and both sides quote it from then on.
+// That's how they know a message that was delayed from an earlier attempt.
+pub type Ticket = Size
+
+pub data Envelope { from: NodeId, to: NodeId, stripe: Stripe, message: Message }
+
+pub type Message = up(ToParent) | down(ToChild)
+
+pub type ToParent =
+  | ask(ticket: Ticket, strength: Strength)
+  // A heartbeat, with the least strength that would win a place under the sender, if any would.
+  | report(ticket: Ticket, opening: Strength?)
+  | leave(ticket: Ticket)
+
+pub type ToChild =
+  // Grants a place, and is repeated as a heartbeat. The ancestry runs from the top of the tree down
+  // to the sender, so it starts with the institute unless the branch is cut off.
+  | advert(ticket: Ticket, ancestry: List<NodeId>)
+  // Refuses a place or takes one back, and may name a node to try instead.
+  | turn_away(ticket: Ticket, instead: NodeId?)
+  | packet(number: PacketNumber)
+
+// How often each node sends its heartbeats and checks its timers.
+pub const beat = 200ms
+
+// All that a node knows of the network: the longest that a message and its answer can take.
+pub data Timing { round_trip: Duration }
+
+// How long a neighbor can be silent before it's taken for gone. This rides out three lost
+// heartbeats in a row.
+pub fn Timing.silence_limit(self) -> Duration { beat * 4 + @round_trip }

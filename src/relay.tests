@@ -1,0 +1,74 @@
+const timing = Timing { round_trip: 100ms }
+
+// The relay under test is center 1, which the institute feeds directly.
+const rooted: List<NodeId> = [0, 1]
+
+fn down(to: NodeId, take message: ToChild) -> Envelope {
+  Envelope { from: 1, to, stripe: 2, message: :down(message) }
+}
+
+fn Relay.hear(edit self, from: NodeId, message: ToParent) -> List<Envelope> {
+  @receive(from, message, rooted, 0s)
+}
+
+fn Relay.child_ids(self) -> List<NodeId> { @children.map(child => child.id) }
+
+// A relay with no free place, whose children are 10, 11 and so on, each with ticket 1.
+fn full_relay(strengths: [Strength]) -> Relay {
+  var relay = Relay.new(1, 2, strengths.size)
+  for at, strength in strengths { _ = relay.hear(10 + at, :ask(1, strength)) }
+  relay
+}
+
+test "seekers get places until the capacity is reached" {
+  var relay = Relay.new(1, 2, 2)
+  expect relay.hear(5, :ask(7, 0)) == [down(5, :advert(7, rooted))]
+  expect relay.opening() == 0
+  expect relay.hear(6, :ask(1, 0)) == [down(6, :advert(1, rooted))]
+  expect relay.hear(7, :ask(1, 0)) == [down(7, :turn_away(1, none))]
+  expect relay.forward(9) == [down(5, :packet(9)), down(6, :packet(9))]
+}
+
+test "a relay with no capacity has no opening" {
+  var relay = Relay.new(1, 2, 0)
+  expect relay.hear(5, :ask(1, 9)) == [down(5, :turn_away(1, none))]
+  expect relay.opening() is none
+}
+
+test "a relay that's cut off, or that hangs under the seeker, offers no place" {
+  var relay = Relay.new(1, 2, 2)
+  ancestry: List<NodeId> = each([1], [4, 1], [0, 5, 1])
+  expect relay.receive(5, :ask(1, 3), ancestry, 0s) == [down(5, :turn_away(1, none))]
+  expect relay.children.is_empty()
+}
+
+test "a full relay refers seekers in turn to the children that have an opening" {
+  var relay = full_relay([3, 0, 3, 3])
+  expect relay.hear(13, :report(1, none)).is_empty()
+  for instead in [12, 10, 12] {
+    expect relay.hear(5, :ask(1, 0)) == [down(5, :turn_away(1, instead))]
+  }
+}
+
+test "a child that asks again keeps one place, and its older messages are ignored" {
+  var relay = Relay.new(1, 2, 3)
+  _ = relay.hear(5, :ask(2, 0))
+  expect relay.hear(5, :ask(3, 0)) == [down(5, :advert(3, rooted))]
+  expect relay.hear(5, each(ToParent.ask(1, 0), :leave(2))).is_empty()
+  expect relay.children.map(child => (child.id, child.ticket)) == [(5, 3)]
+  expect relay.hear(5, :leave(3)).is_empty()
+  expect relay.children.is_empty()
+}
+
+test "a center that wrongly thinks it's a child is told so" {
+  var relay = full_relay([0])
+  expect relay.hear(5, :report(4, none)) == [down(5, :turn_away(4, none))]
+}
+
+test "a silent child loses its place" {
+  var relay = full_relay([0, 0])
+  _ = relay.receive(11, :report(1, none), rooted, 500ms)
+  expect relay.tick(rooted, timing, 900ms).size == 2
+  expect relay.tick(rooted, timing, 901ms) == [down(11, :advert(1, rooted))]
+  expect relay.child_ids() == [11]
+}
