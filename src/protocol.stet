@@ -19,7 +19,7 @@ pub type Message = up(ToParent) | down(ToChild)
 pub type ToParent =
   | ask(ticket: Ticket, strength: Strength)
   // A heartbeat, with the least strength that would win a place under the sender, if any would.
-  | report(ticket: Ticket, opening: Strength?)
+  | report(ticket: Ticket, opening: Int?)
   | leave(ticket: Ticket)
 
 pub type ToChild =

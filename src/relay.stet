@@ -9,7 +9,7 @@ pub data Child {
   id: NodeId,
   ticket: Ticket,
   strength: Strength,
-  opening: Strength?,  // as the child last reported it
+  opening: Int?,  // as the child last reported it
   heard_at: Duration,
 }
 
@@ -40,7 +40,7 @@ pub fn Relay.receive(
   match message {
     :ask(ticket, strength) => {
       // Until it reports, a relay is taken to have a free place.
-      opening: Strength? = if strength > 0 { 0 } else { none }
+      opening: Int? = if strength > 0 { 0 } else { none }
       @answer(Child { id: from, ticket, strength, opening, heard_at: now }, ancestry)
     }
     :report(ticket, opening) => {
@@ -58,6 +58,13 @@ pub fn Relay.receive(
 }
 
 fn Relay.answer(edit self, seeker: Child, ancestry: [NodeId]) -> List<Envelope> {
+  // A child only loses its place to a stronger seeker, and only if no place is free.
+  claim every child in old @children {
+    if child.id != seeker.id and not @children.has(child) {
+      child.strength < seeker.strength and old @children.size == @capacity
+    }
+  }
+
   // A branch that's cut off has nothing to offer, and an ancestor would only close a loop.
   if ancestry.first() != institute_id or ancestry.has(seeker.id) {
     return [@send(seeker.id, :turn_away(seeker.ticket, none))]
@@ -73,6 +80,13 @@ fn Relay.answer(edit self, seeker: Child, ancestry: [NodeId]) -> List<Envelope> 
   if @children.size < @capacity {
     @children.push(seeker)
     return [@advert(seeker, ancestry)]
+  }
+
+  // The seeker can feed more than the child that it displaces, so that child tries it next.
+  if @children.find_min_by(child => child.strength) is some(at)
+      and @children[at].strength < seeker.strength {
+    displaced = replace(edit @children[at], seeker)
+    return [@advert(seeker, ancestry), @send(displaced.id, :turn_away(displaced.ticket, seeker.id))]
   }
 
   [@send(seeker.id, :turn_away(seeker.ticket, @next_referral(seeker.strength)))]
@@ -93,9 +107,14 @@ fn Relay.next_referral(edit self, strength: Strength) -> NodeId? {
 }
 
 // The least strength that would win a place here or further down, if any would.
-pub fn Relay.opening(self) -> Strength? {
+pub fn Relay.opening(self) -> Int? {
   if @children.size < @capacity { return 0 }
-  @children.filter_map(child => child.opening).min()
+  @children
+    .map(child => {
+      to_displace = child.strength + 1
+      if child.opening is some(below) { min(below, to_displace) } else { to_displace }
+    })
+    .min()
 }
 
 // Drops the children that have gone silent, and sends a heartbeat to the rest.

@@ -72,3 +72,25 @@ test "a silent child loses its place" {
   expect relay.tick(rooted, timing, 901ms) == [down(11, :advert(1, rooted))]
   expect relay.child_ids() == [11]
 }
+
+test "a stronger seeker displaces the weakest child, which is sent to it" {
+  var relay = full_relay([3, 1, 2])
+  expect relay.hear(5, :ask(7, 3)) == [down(5, :advert(7, rooted)), down(11, :turn_away(1, 5))]
+  expect relay.child_ids() == [10, 5, 12]
+}
+
+test "a seeker that's no stronger displaces nobody" {
+  var relay = full_relay([2])
+  expect relay.hear(5, :ask(1, each(1, 2))) == [down(5, :turn_away(1, 10))]
+  expect relay.child_ids() == [10]
+}
+
+test "a full relay's opening is the easiest one in its branch" {
+  var relay = full_relay([4, 6])
+  expect relay.opening() == 0
+  _ = relay.hear(10, :report(1, 9))
+  _ = relay.hear(11, :report(1, 2))
+  expect relay.opening() == 2
+  _ = relay.hear(11, :report(1, 8))
+  expect relay.opening() == 5
+}
