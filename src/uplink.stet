@@ -1,0 +1,108 @@
+// A center's part as a child in one stripe's tree: finding a parent, keeping it and replacing it.
+import ./protocol { Envelope, NodeId, Strength, Ticket, Timing, ToParent, institute_id }
+import ./schedule { Stripe }
+
+pub type Link =
+  | resting  // until the next beat
+  | asking(node: NodeId, since: Duration)
+  | attached(Parent)
+
+pub data Parent { id: NodeId, ancestry: List<NodeId>, heard_at: Duration }
+
+pub type Uplink {
+  pub readonly center: NodeId,
+  pub readonly stripe: Stripe,
+  pub readonly strength: Strength,
+  pub readonly link: Link = :resting,
+  pub readonly ticket: Ticket = 0,
+  leads: List<NodeId> = [],  // whom to try if the present link fails, last first
+}
+  claim if @link is :attached(parent) { not parent.ancestry.has(@center) }
+
+pub fn Uplink.new(center: NodeId, stripe: Stripe, strength: Strength) -> Uplink {
+  Uplink { center, stripe, strength }
+}
+
+pub fn Uplink.parent(self) -> NodeId? {
+  if @link is :attached(parent) { parent.id } else { none }
+}
+
+// The ancestry that this center advertises to its own children.
+pub fn Uplink.ancestry(self) -> List<NodeId> {
+  if @link is :attached(parent) { parent.ancestry + [@center] } else { [@center] }
+}
+
+// Whether a message belongs to the request or the place that's in hand.
+pub fn Uplink.is_current(self, from: NodeId, ticket: Ticket) -> Bool {
+  ticket == @ticket and match @link {
+    :resting => false
+    :asking(node, _) => node == from
+    :attached(parent) => parent.id == from
+  }
+}
+
+// Every advert is checked, and not just the first, because two cut-off branches can each attach
+// under the other before either hears of it. The loop shows once the ancestry has gone around.
+pub fn Uplink.hear_advert(
+  edit self,
+  from: NodeId,
+  ticket: Ticket,
+  ancestry: [NodeId],
+  now: Duration,
+) -> List<Envelope> {
+  spec is_current = old @is_current(from, ticket)
+  claim if not is_current { @link == old @link }
+  claim if is_current and ancestry.has(@center) { @link is not :attached(_) }
+  claim if is_current and not ancestry.has(@center) {
+    @link is :attached(parent) and parent.id == from and parent.ancestry == ancestry
+  }
+
+  refusal = @send(from, :leave(ticket))
+  if not @is_current(from, ticket) { return [refusal] }
+  if ancestry.has(@center) { return [refusal] + @try_next_lead(now) }
+
+  @link = :attached(Parent { id: from, ancestry: copy ancestry, heard_at: now })
+  @leads = ancestry.filter(ancestor => ancestor != from)
+  []
+}
+
+pub fn Uplink.hear_turn_away(
+  edit self,
+  from: NodeId,
+  ticket: Ticket,
+  instead: NodeId?,
+  now: Duration,
+) -> List<Envelope> {
+  if not @is_current(from, ticket) { return [] }
+  if instead is some(node) { @ask(node, now) } else { @try_next_lead(now) }
+}
+
+// `opening` is what this center has to offer below it in this tree.
+pub fn Uplink.tick(edit self, opening: Int?, timing: Timing, now: Duration) -> List<Envelope> {
+  match @link {
+    :resting => @ask(institute_id, now)
+    :asking(_, since) => if now - since > timing.round_trip { @try_next_lead(now) } else { [] }
+    :attached(parent) => if now - parent.heard_at > timing.silence_limit() {
+      @try_next_lead(now)
+    } else {
+      [@send(parent.id, :report(@ticket, opening))]
+    }
+  }
+}
+
+// The nearest ancestor comes first, since it's the one that has just lost a child.
+fn Uplink.try_next_lead(edit self, now: Duration) -> List<Envelope> {
+  if @leads.pop() is some(lead) { return @ask(lead, now) }
+  @link = :resting
+  []
+}
+
+fn Uplink.ask(edit self, node: NodeId, now: Duration) -> List<Envelope> {
+  @ticket += 1
+  @link = :asking(node, now)
+  [@send(node, :ask(@ticket, @strength))]
+}
+
+fn Uplink.send(self, to: NodeId, message: ToParent) -> Envelope {
+  Envelope { from: @center, to, stripe: @stripe, message: :up(message) }
+}

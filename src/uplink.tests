@@ -1,0 +1,65 @@
+const timing = Timing { round_trip: 100ms }
+
+// The uplink under test is center 9's, in stripe 2, with strength 3.
+fn up(to: NodeId, message: ToParent) -> Envelope {
+  Envelope { from: 9, to, stripe: 2, message: :up(message) }
+}
+
+// Has asked the institute with ticket 1, and then center 5 with ticket 2.
+fn asking_5() -> Uplink {
+  var uplink = Uplink.new(9, 2, 3)
+  expect uplink.tick(none, timing, 0s) == [up(0, :ask(1, 3))]
+  expect uplink.hear_turn_away(0, 1, 5, 0s) == [up(5, :ask(2, 3))]
+  uplink
+}
+
+fn under_5() -> Uplink {
+  var uplink = asking_5()
+  expect uplink.hear_advert(5, 2, [0, 4, 5], 0s).is_empty()
+  uplink
+}
+
+test "a center follows a referral, attaches and reports to its parent" {
+  var uplink = under_5()
+  expect uplink.parent() == 5
+  expect uplink.ancestry() == [0, 4, 5, 9]
+  expect uplink.tick(1, timing, 200ms) == [up(5, :report(2, 1))]
+}
+
+test "a center refuses an offer whose ancestry includes it" {
+  var uplink = asking_5()
+  ancestry: List<NodeId> = each([0, 9, 5], [9, 5], [0, 5, 9])
+  expect uplink.hear_advert(5, 2, ancestry, 0s) == [up(5, :leave(2))]
+  expect uplink.parent() is none
+  expect uplink.ancestry() == [9]
+}
+
+test "a center leaves a parent whose ancestry comes to include it" {
+  var uplink = under_5()
+  expect uplink.hear_advert(5, 2, [9, 7, 5], 0s) == [up(5, :leave(2)), up(4, :ask(3, 3))]
+  expect uplink.parent() is none
+}
+
+test "an orphan tries its ancestors, nearest first, and then starts over" {
+  var uplink = under_5()
+  expect uplink.tick(none, timing, 900ms) == [up(5, :report(2, none))]
+  expect uplink.tick(none, timing, 901ms) == [up(4, :ask(3, 3))]
+  expect uplink.tick(none, timing, 1001ms).is_empty()
+  expect uplink.tick(none, timing, 1002ms) == [up(0, :ask(4, 3))]
+  expect uplink.hear_turn_away(0, 4, none, 1050ms).is_empty()
+  expect uplink.tick(none, timing, 1.2s) == [up(0, :ask(5, 3))]
+}
+
+test "a displaced center tries the one that displaced it" {
+  var uplink = under_5()
+  expect uplink.hear_turn_away(5, 2, 8, 0s) == [up(8, :ask(3, 3))]
+  expect uplink.parent() is none
+}
+
+test "messages from an earlier attempt don't disturb the present parent" {
+  var uplink = under_5()
+  from = each(0, 5)
+  expect uplink.hear_advert(from, 1, [0], 0s) == [up(from, :leave(1))]
+  expect uplink.hear_turn_away(from, 1, 8, 0s).is_empty()
+  expect uplink.ancestry() == [0, 4, 5, 9]
+}
