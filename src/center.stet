@@ -1,0 +1,95 @@
+// A classroom: a child in every stripe's tree, and a parent in just one. It learns about other
+// nodes only from the messages that it's given, and acts only by the ones that it returns.
+import ./playback { Fate, Playback }
+import ./protocol { Envelope, NodeId, Strength, Timing }
+import ./relay { Relay }
+import ./schedule { Schedule, Stripe }
+import ./uplink { Uplink }
+
+pub type Center {
+  pub readonly relay: Relay,
+  pub readonly uplinks: List<Uplink>,  // by stripe
+  pub readonly playback: Playback,
+}
+  claim every stripe, uplink in @uplinks { uplink.stripe == stripe and uplink.center == @relay.id }
+  claim every method {
+    @relay.id == old @relay.id
+      and @relay.stripe == old @relay.stripe
+      and @relay.capacity == old @relay.capacity
+  }
+
+pub fn Center.new(id: NodeId, assigned: Stripe, capacity: Strength, schedule: Schedule) -> Center {
+  require assigned < schedule.stripes
+  claim result.relay.id == id and result.relay.stripe == assigned
+  claim result.relay.capacity == capacity
+
+  Center {
+    relay: Relay.new(id, assigned, capacity),
+    uplinks: List.filled_by(schedule.stripes, stripe => {
+      Uplink.new(id, stripe, if stripe == assigned { capacity } else { 0 })
+    }),
+    playback: Playback.new(schedule),
+  }
+}
+
+// Whether all the packets, and everything else that only a parent says, are in this stripe.
+spec fn is_parent_only_in(stripe: Stripe, sent: [Envelope]) -> Bool {
+  every envelope in sent {
+    if envelope.message is :down(_) { envelope.stripe == stripe }
+  }
+}
+
+pub fn Center.receive(edit self, envelope: Envelope, now: Duration) -> List<Envelope> {
+  require envelope.stripe < @uplinks.size
+  claim is_parent_only_in(@relay.stripe, result)
+
+  // Trouble in one tree doesn't spread to another.
+  claim every sent in result { sent.stripe == envelope.stripe }
+  claim @uplinks.size == old @uplinks.size and every stripe in 0..@uplinks.size {
+    if stripe != envelope.stripe { @uplinks[stripe] == (old @uplinks)[stripe] }
+  }
+
+  claim if envelope.stripe != @relay.stripe { @relay == old @relay }
+
+  // The first copy of a packet in the assigned stripe goes to each child, and no other is uploaded.
+  claim if envelope.message is :down(:packet(number)) {
+    is_new = old @playback.fates[envelope.stripe][number] == :missing
+    if is_new and envelope.stripe == @relay.stripe {
+      result.size == @relay.children.size and every at, sent in result {
+        sent.to == @relay.children[at].id and sent.message == envelope.message
+      }
+    } else {
+      result.is_empty()
+    }
+  } else {
+    every sent in result { sent.message is not :down(:packet(_)) }
+  }
+
+  Envelope { from, stripe, message, .. } = envelope
+  match message {
+    :up(request) if stripe == @relay.stripe =>
+      @relay.receive(from, request, @uplinks[stripe].ancestry(), now)
+    :up(_) => []
+    :down(:advert(ticket, ancestry)) => @uplinks[stripe].hear_advert(from, ticket, ancestry, now)
+    :down(:turn_away(ticket, instead)) =>
+      @uplinks[stripe].hear_turn_away(from, ticket, instead, now)
+    :down(:packet(number)) => {
+      is_first_copy = @playback.receive(stripe, number, now)
+      if is_first_copy and stripe == @relay.stripe { @relay.forward(number) } else { [] }
+    }
+  }
+}
+
+// Call this once each beat.
+pub fn Center.tick(edit self, timing: Timing, now: Duration) -> List<Envelope> {
+  claim is_parent_only_in(@relay.stripe, result)
+  claim every sent in result { sent.message is not :down(:packet(_)) }
+
+  var sent = @relay.tick(@uplinks[@relay.stripe].ancestry(), timing, now)
+  for edit uplink in @uplinks {
+    opening = if uplink.stripe == @relay.stripe { @relay.opening() } else { none }
+    sent.append(uplink.tick(opening, timing, now))
+  }
+
+  sent
+}

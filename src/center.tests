@@ -1,0 +1,53 @@
+import ./protocol { ToChild, ToParent }
+
+const two_stripes = Schedule { stripes: 2, packets: 10, playback_delay: 1s }
+const timing = Timing { round_trip: 100ms }
+
+fn up(from: NodeId, to: NodeId, stripe: Stripe, message: ToParent) -> Envelope {
+  Envelope { from, to, stripe, message: :up(message) }
+}
+
+fn down(from: NodeId, to: NodeId, stripe: Stripe, take message: ToChild) -> Envelope {
+  Envelope { from, to, stripe, message: :down(message) }
+}
+
+// Center 7, which relays stripe 1 to center 8, and gets both stripes from the institute.
+fn relaying_center() -> Center {
+  var center = Center.new(7, 1, 3, two_stripes)
+  expect center.tick(timing, 0s) == [up(7, 0, 0, :ask(1, 0)), up(7, 0, 1, :ask(1, 3))]
+  for stripe in 0..2 {
+    expect center.receive(down(0, 7, stripe, :advert(1, [0])), 0s).is_empty()
+  }
+
+  expect center.receive(up(8, 7, 1, :ask(4, 0)), 0s) == [down(7, 8, 1, :advert(4, [0, 7]))]
+  center
+}
+
+test "a center plays every stripe, and passes on the first copy of its own" {
+  var center = relaying_center()
+  expect center.receive(down(0, 7, 0, :packet(3)), 400ms).is_empty()
+  expect center.receive(down(0, 7, 1, :packet(3)), 400ms) == [down(7, 8, 1, :packet(3))]
+  expect center.receive(down(5, 7, 1, :packet(3)), 450ms).is_empty()
+  expect center.playback.stripes_played(3) == 2
+}
+
+test "a center takes no child in another stripe" {
+  var center = relaying_center()
+  expect center.receive(up(9, 7, 0, :ask(1, 5)), 0s).is_empty()
+  expect center.relay.children.size == 1
+}
+
+test "a center reports an opening only in its own stripe" {
+  var center = relaying_center()
+  expect center.tick(timing, 200ms) == [
+    down(7, 8, 1, :advert(4, [0, 7])),
+    up(7, 0, 0, :report(1, none)),
+    up(7, 0, 1, :report(1, 0)),
+  ]
+}
+
+test "a center that's cut off keeps its children, and tells them" {
+  var center = relaying_center()
+  _ = center.receive(down(0, 7, 1, :turn_away(1, none)), 0s)
+  expect center.tick(timing, 200ms).has(down(7, 8, 1, :advert(4, [7])))
+}
