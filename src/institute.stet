@@ -1,0 +1,34 @@
+// The source of the lecture, and the root of every stripe's tree.
+import ./protocol { Envelope, Strength, Timing, institute_id }
+import ./relay { Relay }
+import ./schedule { PacketNumber }
+
+pub type Institute {
+  pub readonly feeds: Strength,      // how many centers it can feed directly in each stripe
+  pub readonly relays: List<Relay>,  // by stripe
+}
+  claim every stripe, relay in @relays { relay.stripe == stripe and relay.capacity == @feeds }
+
+pub fn Institute.new(stripes: Size, feeds: Strength) -> Institute {
+  Institute {
+    feeds,
+    relays: List.filled_by(stripes, stripe => Relay.new(institute_id, stripe, feeds)),
+  }
+}
+
+pub fn Institute.receive(edit self, envelope: Envelope, now: Duration) -> List<Envelope> {
+  :up(request) = envelope.message else panic("the institute is nobody's child")
+  @relays[envelope.stripe].receive(envelope.from, request, [institute_id], now)
+}
+
+// Call this once each beat.
+pub fn Institute.tick(edit self, timing: Timing, now: Duration) -> List<Envelope> {
+  var sent = List<Envelope>()
+  for edit relay in @relays { sent.append(relay.tick([institute_id], timing, now)) }
+  sent
+}
+
+// Sends the packet with this number in every stripe.
+pub fn Institute.broadcast(self, number: PacketNumber) -> List<Envelope> {
+  @relays.flat_map(relay => relay.forward(number))
+}
