@@ -1,0 +1,36 @@
+// A simulated network that delays, reorders and loses messages. The same seed gives the same run.
+import random
+import ./protocol { Envelope, Timing }
+
+pub type Percent = F64 where 0.0 <= it <= 100.0, "must be from 0 to 100"
+
+// With no latency, a seeker could be referred around a loop forever without time moving on.
+pub data Conditions { min_latency: Duration, max_latency: Duration, loss: Percent }
+  where 0s < min_latency <= max_latency
+
+pub fn Conditions.timing(self) -> Timing { Timing { round_trip: @max_latency * 2 } }
+
+pub data Delivery { at: Duration, envelope: Envelope }
+
+pub type Network { conditions: Conditions, rng: random.Rng, in_flight: Heap<Delivery> = Heap() }
+
+pub fn Network.new(conditions: Conditions, seed: u64) -> Network {
+  Network { conditions, rng: random.new(seed) }
+}
+
+fn arrives_before(a: Delivery, b: Delivery) -> Bool { a.at < b.at }
+
+pub fn Network.send(edit self, take envelopes: List<Envelope>, now: Duration) {
+  for envelope in take envelopes {
+    if @rng.chance(@conditions.loss / 100.0) { continue }
+    micros = @rng.between(@conditions.min_latency.micros(), @conditions.max_latency.micros())
+    @in_flight.push(Delivery { at: now + micros * 1us, envelope }, arrives_before)
+  }
+}
+
+// Takes out the next message to arrive, unless it arrives after `until`.
+pub fn Network.next(edit self, until: Duration?) -> Delivery? {
+  first = try @in_flight.peek()
+  if until is some(limit) and first.at > limit { return none }
+  @in_flight.pop(arrives_before)
+}

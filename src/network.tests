@@ -1,0 +1,32 @@
+// Sends a thousand messages at 1s, each to a different center, and returns what arrives.
+fn deliveries(loss: Percent, seed: u64) -> List<Delivery> {
+  var network = Network.new(Conditions { min_latency: 10ms, max_latency: 60ms, loss }, seed)
+  network.send(
+    List.filled_by(1000, to => Envelope { from: 0, to, stripe: 0, message: :down(:packet(0)) }),
+    1s,
+  )
+  expect network.next(1009ms) is none
+
+  var arrived = List<Delivery>()
+  while network.next(1060ms) is some(delivery) { arrived.push(delivery) }
+  expect network.next(none) is none
+  arrived
+}
+
+test "each message arrives once, within the latency, and may overtake others" (seed: u64) {
+  arrived = deliveries(0.0, seed)
+  expect arrived.map(delivery => delivery.at).is_sorted()
+  recipients = arrived.map(delivery => delivery.envelope.to)
+  expect not recipients.is_sorted()
+  expect recipients.sorted() == List.filled_by(1000, to => to)
+}
+
+test "messages are lost at about the given rate" {
+  expect 750 <= deliveries(20.0, 1).size <= 850
+  expect deliveries(100.0, 1).is_empty()
+}
+
+test "the seed decides what happens" {
+  expect deliveries(20.0, 1) == deliveries(20.0, 1)
+  expect deliveries(20.0, 1) != deliveries(20.0, 2)
+}
