@@ -17,6 +17,8 @@ pub data Schedule {
 
 pub fn sent_at(number: PacketNumber) -> Duration { packet_interval * number }
 
+pub fn Schedule.length(self) -> Duration { sent_at(@packets) }
+
 // The last time at which a packet can arrive and still be played.
 pub fn Schedule.deadline(self, number: PacketNumber) -> Duration {
   // A Duration stops growing at about 36,000 years.

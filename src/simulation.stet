@@ -1,0 +1,104 @@
+// Plays a plan out. It keeps the clock and carries messages, and leaves every decision to the
+// nodes.
+import ./center { Center }
+import ./institute { Institute }
+import ./network { Delivery, Network }
+import ./plan { Plan }
+import ./protocol { NodeId, beat, institute_id }
+import ./schedule { PacketNumber, Stripe, sent_at }
+
+pub type Simulation {
+  pub readonly plan: Plan,
+  pub readonly institute: Institute,
+  pub readonly centers: List<Center>,  // center 1 is first
+  network: Network,
+}
+
+type Event = tick | broadcast(PacketNumber)
+
+pub fn run(plan: Plan) -> Simulation {
+  run_watched(plan, _ => {})
+}
+
+// Shows `watch` each message that reaches a node.
+pub fn run_watched(plan: Plan, watch: fn(Delivery)) -> Simulation {
+  var simulation = Simulation.new(plan)
+  for (now, event) in agenda(plan) {
+    while simulation.network.next(now) is some(delivery) { simulation.deliver(delivery, watch) }
+    simulation.perform(event, now)
+  }
+
+  // The trees stay as they were when the lecture ended, and the last packets run down them.
+  while simulation.network.next(none) is some(delivery) {
+    if delivery.envelope.message is :down(:packet(_)) { simulation.deliver(delivery, watch) }
+  }
+
+  simulation
+}
+
+fn agenda(plan: Plan) -> List<(Duration, Event)> {
+  var events = List.filled_by(plan.schedule.packets, n => (sent_at(n), Event.broadcast(n)))
+  var now = -plan.lead_in
+  while now < plan.schedule.length() {
+    events.push((now, :tick))
+    now += beat
+  }
+
+  events.sorted_by(((at, _)) => at)
+}
+
+fn Simulation.new(plan: Plan) -> Simulation {
+  Simulation {
+    plan,
+    institute: Institute.new(plan.schedule.stripes, plan.feeds),
+    centers: List.filled_by(plan.classrooms.size, at => {
+      room = plan.classrooms[at]
+      Center.new(at + 1, room.stripe, room.capacity, plan.schedule)
+    }),
+    network: Network.new(plan.conditions, plan.seed),
+  }
+}
+
+fn Simulation.perform(edit self, event: Event, now: Duration) {
+  match event {
+    :broadcast(number) => @network.send(@institute.broadcast(number), now)
+    :tick => {
+      timing = @plan.conditions.timing()
+      @network.send(@institute.tick(timing, now), now)
+      for edit center in @centers { @network.send(center.tick(timing, now), now) }
+    }
+  }
+}
+
+fn Simulation.deliver(edit self, delivery: Delivery, watch: fn(Delivery)) {
+  Delivery { at: now, envelope } = delivery
+  watch(delivery)
+  replies = if envelope.to == institute_id {
+    @institute.receive(envelope, now)
+  } else {
+    @centers[envelope.to - 1].receive(envelope, now)
+  }
+
+  @network.send(replies, now)
+}
+
+pub fn Simulation.center(self, id: NodeId) -> read Center { @centers[id - 1] }
+
+// A node's children in one tree, in order. A link only counts if both of its ends agree on it.
+pub fn Simulation.children(self, parent: NodeId, stripe: Stripe) -> List<NodeId> {
+  relay = if parent == institute_id { @institute.relays[stripe] } else { @center(parent).relay }
+  if relay.stripe != stripe { return [] }
+  ids = relay.children.map(child => child.id)
+  ids.filter(id => @center(id).uplinks[stripe].parent() == parent).sorted()
+}
+
+// The centers that are connected to the institute in one tree, each after its parent.
+pub fn Simulation.connected(self, stripe: Stripe) -> List<NodeId> {
+  var found = @children(institute_id, stripe), done = 0
+  while done < found.size {
+    found.append(@children(found[done], stripe))
+    done += 1
+  }
+
+  found
+}

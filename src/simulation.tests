@@ -1,0 +1,65 @@
+import ./network { Conditions }
+import ./plan { enroll }
+import ./playback { Fate }
+import ./schedule { Schedule }
+
+type Stripes = Int where 1 <= it <= 4
+type Feeds = Int where 1 <= it <= 3
+type Capacity = Int where 0 <= it <= 6
+type Capacities = List<Capacity> where 1 <= it.size <= 16
+data School { stripes: Stripes, feeds: Feeds, capacities: Capacities, seed: u64 }
+
+// A lecture on a network that loses nothing, with time for the trees to form before it starts.
+fn calm_plan(school: School, seconds: Size) -> Plan {
+  Plan {
+    schedule: Schedule { stripes: school.stripes, packets: seconds * 10, playback_delay: 1s },
+    feeds: school.feeds,
+    classrooms: enroll(school.capacities.map(capacity => Size(capacity)), school.stripes),
+    lead_in: 6s,
+    conditions: Conditions { min_latency: 5ms, max_latency: 50ms, loss: 0.0 },
+    seed: school.seed,
+  }
+}
+
+// How many centers a tree could hold if every place were used.
+fn could_connect(plan: Plan, stripe: Stripe) -> Int {
+  relayed = plan.classrooms.filter(room => room.stripe == stripe).sum(room => room.capacity)
+  min(plan.classrooms.size, plan.feeds + relayed)
+}
+
+test "every place is used, and each connected center plays its whole stripe" (school: School) {
+  plan = calm_plan(school, 1)
+  ended = run(plan)
+  for stripe in 0..school.stripes {
+    connected = ended.connected(stripe)
+    expect connected.size == could_connect(plan, stripe)
+    for at, center in ended.centers {
+      expected = if connected.has(at + 1) { Fate.played } else { :missing }
+      expect center.playback.fates[stripe] == List.filled(10, expected)
+    }
+  }
+}
+
+test "a crowd fills trees that have no place to spare" {
+  school = School { stripes: 3, feeds: 1, capacities: [3], seed: each(1, 2) }
+  plan = Plan { ..calm_plan(school, 1), classrooms: enroll(List.filled(120, 3), 3) }
+  ended = run(plan)
+  for stripe in 0..3 { expect ended.connected(stripe).size == 120 }
+}
+
+test "the strongest relay ends up nearest the institute" (seed: u64) {
+  ended = run(calm_plan(School { stripes: 1, feeds: 1, capacities: [0, 1, 0, 5, 2], seed }, 1))
+  expect ended.children(institute_id, 0) == [4]
+}
+
+test "packets from too far down a chain are late" {
+  plan = Plan {
+    ..calm_plan(School { stripes: 1, feeds: 1, capacities: [1, 1, 1, 1], seed: 1 }, 1),
+    schedule: Schedule { stripes: 1, packets: 10, playback_delay: 100ms },
+    conditions: Conditions { min_latency: 50ms, max_latency: 50ms, loss: 0.0 },
+  }
+
+  ended = run(plan)
+  expect ended.connected(0).map(id => ended.center(id).playback.fates[0])
+    == [Fate.played, :played, :late, :late].map(fate => List.filled(10, fate))
+}
