@@ -1,0 +1,60 @@
+// The command line, and the plan that it stands for.
+import cli
+import ./network { Conditions, Percent }
+import ./plan { Plan, enroll }
+import ./schedule { Schedule, packet_interval }
+
+// Simulates a live lecture that centers relay to each other, as stripes along separate trees.
+pub data Options {
+  centers: Count = 20,  // how many centers there are, numbered from 1
+  stripes: Count = 3,   // how many stripes the lecture is divided into
+  // how many children centers 1, 2 and so on can feed; the list repeats
+  capacity: Capacities = Capacities { pattern: [6, 4, 3] },
+  feeds: Count = 2,              // how many centers the institute can feed in each stripe
+  length: Positive = 30s,        // how long the lecture lasts
+  delay: NotNegative = 1s,       // how long after it's sent a packet is played
+  lead_in: NotNegative = 5s,     // how long before the lecture the centers start
+  min_latency: Positive = 10ms,  // the least time that a message takes
+  max_latency: Positive = 60ms,  // the most time that a message takes
+  loss: Percent = 0.0,           // the percentage of messages that are lost
+  seed: u64 = 1,                 // chooses the latencies and losses
+} where min_latency <= max_latency, "--min-latency is above --max-latency"
+
+pub Options is cli.Cli { capacity as "--capacity N,N,...", loss as "--loss PERCENT" }
+
+type Count = u32 where it >= 1, "must be at least 1"
+type Positive = Duration where it > 0s, "must be more than 0s"
+type NotNegative = Duration where it >= 0s, "can't be negative"
+
+pub type Capacities { pattern: List<u32> } where pattern.size > 0
+
+pub Capacities is Shown {
+  fn text(self) -> Text { @pattern.map(capacity => "{capacity}").join(",") }
+}
+
+pub Capacities is FromText {
+  misfit = "must be whole numbers with commas between them, as in 6,4,0"
+
+  fn read(text: Str) -> Capacities? {
+    var pattern = List<u32>()
+    for part in text.split(',') { pattern.push(try u32.of(try part.to_u64())) }
+    Capacities { pattern }
+  }
+}
+
+pub fn Options.plan(self) -> Plan {
+  pattern = @capacity.pattern
+  capacities = List.filled_by(@centers, at => Size(pattern[at % pattern.size]))
+  Plan {
+    schedule: Schedule {
+      stripes: @stripes,
+      packets: @length.micros().ceil_div(packet_interval.micros()),
+      playback_delay: @delay,
+    },
+    feeds: @feeds,
+    classrooms: enroll(capacities, @stripes),
+    lead_in: @lead_in,
+    conditions: Conditions { min_latency: @min_latency, max_latency: @max_latency, loss: @loss },
+    seed: @seed,
+  }
+}
