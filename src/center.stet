@@ -93,3 +93,11 @@ pub fn Center.tick(edit self, timing: Timing, now: Duration) -> List<Envelope> {
 
   sent
 }
+
+// What a center says as it leaves on purpose, so that its neighbors needn't wait out its silence.
+pub fn Center.goodbyes(self) -> List<Envelope> {
+  claim is_parent_only_in(@relay.stripe, result)
+  claim every sent in result { sent.message is not :down(:packet(_)) }
+
+  @relay.goodbyes() + @uplinks.filter_map(uplink => uplink.goodbye())
+}

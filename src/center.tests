@@ -51,3 +51,8 @@ test "a center that's cut off keeps its children, and tells them" {
   _ = center.receive(down(0, 7, 1, :turn_away(1, none)), 0s)
   expect center.tick(timing, 200ms).has(down(7, 8, 1, :advert(4, [7])))
 }
+
+test "a center that leaves tells its children and all its parents" {
+  expect relaying_center().goodbyes()
+    == [down(7, 8, 1, :turn_away(4, none)), up(7, 0, 0, :leave(1)), up(7, 0, 1, :leave(1))]
+}

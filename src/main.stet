@@ -9,7 +9,8 @@ import ./simulation
 
 fn main() -> u8 {
   chosen = cli.read<Options>("lecture") catch e { return cli.report(e) }
-  text = report.describe(simulation.run(chosen.plan()))
+  plan = chosen.plan() catch e { return cli.report(cli.invalid("lecture", e.message)) }
+  text = report.describe(simulation.run(plan))
   io.with_stdout(printer => printer(text)) catch e {
     return io.report(3, "lecture: the report is incomplete: {e}")
   }

@@ -24,12 +24,13 @@ test "a small lecture is reported in full" with scenarios {
 
           Stripes in time for playback, out of 2
 
-          center  relays  fewest  average  late  missing  gaps in  timeline
+          center  relays  fewest  average  late  missing  gaps in  timeline  note
                1       1       2     2.00     0        0  -        =====
                2       2       2     2.00     0        0  -        =====
                3       1       2     2.00     0        0  -        =====
 
-          Each timeline mark is 100ms: = for every stripe, or else the fewest in time (+ is over 9).
+          Each timeline mark is 100ms, and shows the fewest stripes in time.
+          = is all of them, + is more than 9, and . is away.
 
           """,
       }
@@ -52,7 +53,21 @@ test "options that make no sense are refused" with scenarios {
     expect run_command("--length 0s") == refusal("--length: must be more than 0s")
     expect run_command("--loss 101") == refusal("--loss: must be from 0 to 100")
     expect run_command("--min-latency 1s") == refusal("--min-latency is above --max-latency")
+    expect run_command("--crash 21=1s") == refusal("--crash: there's no center 21")
+    expect run_command("--leave 1=30s") == refusal("--leave: the lecture is over by 30s")
+    expect run_command("--crash 1=1s --leave 1=2s") == refusal("center 1 departs twice")
     expect run_command("--capacity 1,,2")
       == refusal("--capacity must be whole numbers with commas between them, as in 6,4,0")
+  })
+}
+
+test "a center that departs is out of the trees, and is judged on what it stayed for"
+    with scenarios {
+  with_tool(() => {
+    (option, note) = each(("--crash", "crashed"), ("--leave", "left"))
+    report =
+      run_command("--centers 2 --stripes 1 --length 1s --delay 200ms {option} 2=650ms").stdout
+    expect report.contains("Stripe 1 reaches 1 of 1\n  institute (1/2) -> 1\n\n")
+    expect report.contains("1.00     0        0  -        =====.....  {note} at 650ms\n")
   })
 }

@@ -1,7 +1,7 @@
 // The command line, and the plan that it stands for.
 import cli
 import ./network { Conditions, Percent }
-import ./plan { Plan, enroll }
+import ./plan { Departure, Manner, Plan, enroll }
 import ./schedule { Schedule, packet_interval }
 
 // Simulates a live lecture that centers relay to each other, as stripes along separate trees.
@@ -10,17 +10,27 @@ pub data Options {
   stripes: Count = 3,   // how many stripes the lecture is divided into
   // how many children centers 1, 2 and so on can feed; the list repeats
   capacity: Capacities = Capacities { pattern: [6, 4, 3] },
-  feeds: Count = 2,              // how many centers the institute can feed in each stripe
-  length: Positive = 30s,        // how long the lecture lasts
-  delay: NotNegative = 1s,       // how long after it's sent a packet is played
-  lead_in: NotNegative = 5s,     // how long before the lecture the centers start
-  min_latency: Positive = 10ms,  // the least time that a message takes
-  max_latency: Positive = 60ms,  // the most time that a message takes
-  loss: Percent = 0.0,           // the percentage of messages that are lost
-  seed: u64 = 1,                 // chooses the latencies and losses
+  feeds: Count = 2,                   // how many centers the institute can feed in each stripe
+  length: Positive = 30s,             // how long the lecture lasts
+  delay: NotNegative = 1s,            // how long after it's sent a packet is played
+  lead_in: NotNegative = 5s,          // how long before the lecture the centers start
+  min_latency: Positive = 10ms,       // the least time that a message takes
+  max_latency: Positive = 60ms,       // the most time that a message takes
+  loss: Percent = 0.0,                // the percentage of messages that are lost
+  crash: List<(Count, NotNegative)>,  // a center falls silent at this time
+  leave: List<(Count, NotNegative)>,  // a center says goodbye and goes at this time
+  seed: u64 = 1,                      // chooses the latencies and losses
 } where min_latency <= max_latency, "--min-latency is above --max-latency"
 
-pub Options is cli.Cli { capacity as "--capacity N,N,...", loss as "--loss PERCENT" }
+pub Options is cli.Cli {
+  capacity as "--capacity N,N,...",
+  loss as "--loss PERCENT",
+  crash as "--crash CENTER=TIME",
+  leave as "--leave CENTER=TIME"
+}
+
+// Options that each make sense, but not together.
+pub type Conflict { pub message: LogLine }
 
 type Count = u32 where it >= 1, "must be at least 1"
 type Positive = Duration where it > 0s, "must be more than 0s"
@@ -45,6 +55,16 @@ pub Capacities is FromText {
 pub fn Options.plan(self) -> Plan {
   pattern = @capacity.pattern
   capacities = List.filled_by(@centers, at => Size(pattern[at % pattern.size]))
+  var classrooms = enroll(capacities, @stripes)
+  for (manner, departures) in [(Manner.crash, @crash), (Manner.leave, @leave)] {
+    for (center, at) in departures {
+      @check_event(manner.name, center, at)
+      edit room = classrooms[center - 1]
+      if room.departure is not none { fail Conflict { message: "center {center} departs twice" } }
+      room.departure = Departure { at, manner }
+    }
+  }
+
   Plan {
     schedule: Schedule {
       stripes: @stripes,
@@ -52,9 +72,19 @@ pub fn Options.plan(self) -> Plan {
       playback_delay: @delay,
     },
     feeds: @feeds,
-    classrooms: enroll(capacities, @stripes),
+    classrooms,
     lead_in: @lead_in,
     conditions: Conditions { min_latency: @min_latency, max_latency: @max_latency, loss: @loss },
     seed: @seed,
+  }
+}
+
+fn Options.check_event(self, option: Str, center: Count, at: Duration) {
+  if center > @centers {
+    fail Conflict { message: "--{option}: there's no center {center}" }
+  }
+
+  if at >= @length {
+    fail Conflict { message: "--{option}: the lecture is over by {at}" }
   }
 }

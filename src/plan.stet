@@ -1,7 +1,7 @@
 // Everything that's settled before a lecture is simulated.
 import ./network { Conditions }
 import ./protocol { Strength }
-import ./schedule { Schedule, Stripe }
+import ./schedule { PacketNumber, Schedule, Stripe, sent_at }
 
 pub data Plan {
   schedule: Schedule,
@@ -12,7 +12,21 @@ pub data Plan {
   seed: u64,
 }
 
-pub data Classroom { capacity: Strength, stripe: Stripe }
+pub data Classroom { capacity: Strength, stripe: Stripe, departure: Departure? = none }
+
+// A center that crashes just falls silent, and one that leaves says goodbye. Neither comes back.
+pub type Manner = crash | leave
+pub data Departure { at: Duration, manner: Manner }
+
+pub fn Classroom.is_present(self, now: Duration) -> Bool {
+  if @departure is some(departure) { now < departure.at } else { true }
+}
+
+// Whether the classroom was there for a packet, from when it was sent until it was due to be
+// played.
+pub fn Classroom.attends(self, schedule: Schedule, number: PacketNumber) -> Bool {
+  @is_present(sent_at(number)) and @is_present(schedule.deadline(number))
+}
 
 // Assigns the stripes so that their trees get about the same number of places: the strongest center
 // goes first, and each one joins the stripe that has the fewest so far.

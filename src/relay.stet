@@ -127,6 +127,10 @@ pub fn Relay.forward(self, number: PacketNumber) -> List<Envelope> {
   @children.map(child => @send(child.id, :packet(number)))
 }
 
+pub fn Relay.goodbyes(self) -> List<Envelope> {
+  @children.map(child => @send(child.id, :turn_away(child.ticket, none)))
+}
+
 fn Relay.advert(self, child: Child, ancestry: [NodeId]) -> Envelope {
   @send(child.id, :advert(child.ticket, copy ancestry))
 }

@@ -1,8 +1,8 @@
 // Describes a finished lecture. People count stripes from 1.
 import unicode { Align }
-import ./playback { Fate }
+import ./plan { Classroom }
 import ./protocol { NodeId, institute_id }
-import ./schedule { Stripe, sent_at }
+import ./schedule { PacketNumber, Stripe, sent_at }
 import ./simulation { Simulation }
 
 const timeline_width = 30
@@ -15,7 +15,7 @@ pub fn describe(ended: Simulation) -> Text {
 
 fn tree(ended: Simulation, stripe: Stripe) -> Text {
   connected = Set.of(ended.connected(stripe))
-  centers = List.filled_by(ended.centers.size, at => Size(at + 1))
+  centers = List.filled_by(ended.centers.size, at => Size(at + 1)).filter(id => ended.remains(id))
   left_out = centers.filter(id => not connected.has(id))
   var text = "Stripe {stripe + 1} reaches {connected.size} of {centers.size}\n"
 
@@ -46,7 +46,7 @@ fn reception(ended: Simulation) -> Text {
   schedule = ended.plan.schedule
   packets_per_mark = max(schedule.packets.ceil_div(timeline_width), 1)
   var rows: List<List<Text>> = [
-    ["center", "relays", "fewest", "average", "late", "missing", "gaps in", "timeline"],
+    ["center", "relays", "fewest", "average", "late", "missing", "gaps in", "timeline", "note"],
   ]
   for id in 1..=ended.centers.size { rows.push(reception_row(ended, id, packets_per_mark)) }
 
@@ -55,40 +55,53 @@ fn reception(ended: Simulation) -> Text {
     Stripes in time for playback, out of {schedule.stripes}
 
     {unicode.format_table(rows, alignments)}
-    Each timeline mark is {sent_at(packets_per_mark)}: = for every stripe, or else the fewest in time (+ is over 9).
+    Each timeline mark is {sent_at(packets_per_mark)}, and shows the fewest stripes in time.
+    = is all of them, + is more than 9, and . is away.
 
     """
 }
 
+// Only the packets that a classroom attended count for it or against it.
 fn reception_row(ended: Simulation, id: NodeId, packets_per_mark: Size) -> List<Text> {
-  center = ended.center(id)
+  room = ended.plan.classrooms[id - 1]
+  playback = ended.center(id).playback
   schedule = ended.plan.schedule
-  fates = center.playback.fates
-  in_time = List.filled_by(schedule.packets, number => center.playback.stripes_played(number))
+  numbers = List.filled_by(schedule.packets, number => PacketNumber(number))
+  attended = numbers.filter(number => room.attends(schedule, number))
+  in_time = attended.map(number => playback.stripes_played(number))
 
-  var gaps = List<Size>(), timeline = ""
-  for stripe, packets in fates {
-    if packets.any(fate => fate != :played) { gaps.push(stripe + 1) }
+  var gaps = List<Size>(), late = 0, missing = 0
+  for stripe, fates in playback.fates {
+    late += attended.count(number => fates[number] == :late)
+    missing += attended.count(number => fates[number] == :missing)
+    if attended.any(number => fates[number] != :played) { gaps.push(stripe + 1) }
   }
 
-  for chunk in in_time.chunks(packets_per_mark) {
-    timeline.add(mark(chunk.min(), schedule.stripes))
+  var timeline = ""
+  for chunk in numbers.chunks(packets_per_mark) {
+    watched = chunk.filter(number => room.attends(schedule, number))
+    timeline.add(mark(watched.map(n => playback.stripes_played(n)).min(), schedule.stripes))
   }
 
   [
     "{id}",
-    "{center.relay.stripe + 1}",
+    "{room.stripe + 1}",
     if in_time.min() is some(fewest) { "{fewest}" } else { "-" },
     average(in_time),
-    "{total(fates, :late)}",
-    "{total(fates, :missing)}",
+    "{late}",
+    "{missing}",
     list(gaps),
     timeline,
+    note(room),
   ]
 }
 
-fn total(fates: [List<Fate>], wanted: Fate) -> Int {
-  fates.sum(packets => packets.count(fate => fate == wanted))
+fn note(room: Classroom) -> Text {
+  departure = room.departure else return ""
+  match departure.manner {
+    :crash => "crashed at {departure.at}"
+    :leave => "left at {departure.at}"
+  }
 }
 
 // This rounds down, so that a classroom with any gap never shows full marks.

@@ -41,12 +41,13 @@ test "the report shows each tree, who's left out, and what was late or missing" 
 
     Stripes in time for playback, out of 2
 
-    center  relays  fewest  average  late  missing  gaps in  timeline
+    center  relays  fewest  average  late  missing  gaps in  timeline  note
          1       1       1     1.00     4        0  2        1111
          2       2       1     1.00     4        0  1        1111
          3       2       0     0.00     4        4  1 2      0000
 
-    Each timeline mark is 100ms: = for every stripe, or else the fewest in time (+ is over 9).
+    Each timeline mark is 100ms, and shows the fewest stripes in time.
+    = is all of them, + is more than 9, and . is away.
 
     """
 }

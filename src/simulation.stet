@@ -14,7 +14,7 @@ pub type Simulation {
   network: Network,
 }
 
-type Event = tick | broadcast(PacketNumber)
+type Event = tick | broadcast(PacketNumber) | leave(NodeId)
 
 pub fn run(plan: Plan) -> Simulation {
   run_watched(plan, _ => {})
@@ -44,6 +44,12 @@ fn agenda(plan: Plan) -> List<(Duration, Event)> {
     now += beat
   }
 
+  for at, room in plan.classrooms {
+    if room.departure is some(departure) and departure.manner == :leave {
+      events.push((departure.at, :leave(at + 1)))
+    }
+  }
+
   events.sorted_by(((at, _)) => at)
 }
 
@@ -62,16 +68,20 @@ fn Simulation.new(plan: Plan) -> Simulation {
 fn Simulation.perform(edit self, event: Event, now: Duration) {
   match event {
     :broadcast(number) => @network.send(@institute.broadcast(number), now)
+    :leave(id) => @network.send(@center(id).goodbyes(), now)
     :tick => {
       timing = @plan.conditions.timing()
       @network.send(@institute.tick(timing, now), now)
-      for edit center in @centers { @network.send(center.tick(timing, now), now) }
+      for id in 1..=@centers.size {
+        if @is_present(id, now) { @network.send(@centers[id - 1].tick(timing, now), now) }
+      }
     }
   }
 }
 
 fn Simulation.deliver(edit self, delivery: Delivery, watch: fn(Delivery)) {
   Delivery { at: now, envelope } = delivery
+  if not @is_present(envelope.to, now) { return }
   watch(delivery)
   replies = if envelope.to == institute_id {
     @institute.receive(envelope, now)
@@ -82,14 +92,21 @@ fn Simulation.deliver(edit self, delivery: Delivery, watch: fn(Delivery)) {
   @network.send(replies, now)
 }
 
+fn Simulation.is_present(self, id: NodeId, now: Duration) -> Bool {
+  id == institute_id or @plan.classrooms[id - 1].is_present(now)
+}
+
+// Whether a node is still there when the lecture ends.
+pub fn Simulation.remains(self, id: NodeId) -> Bool { @is_present(id, @plan.schedule.length()) }
+
 pub fn Simulation.center(self, id: NodeId) -> read Center { @centers[id - 1] }
 
-// A node's children in one tree, in order. A link only counts if both of its ends agree on it.
+// A node's children in one tree, in order. A link only counts if both ends remain and agree on it.
 pub fn Simulation.children(self, parent: NodeId, stripe: Stripe) -> List<NodeId> {
   relay = if parent == institute_id { @institute.relays[stripe] } else { @center(parent).relay }
-  if relay.stripe != stripe { return [] }
+  if relay.stripe != stripe or not @remains(parent) { return [] }
   ids = relay.children.map(child => child.id)
-  ids.filter(id => @center(id).uplinks[stripe].parent() == parent).sorted()
+  ids.filter(id => @remains(id) and @center(id).uplinks[stripe].parent() == parent).sorted()
 }
 
 // The centers that are connected to the institute in one tree, each after its parent.

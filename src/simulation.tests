@@ -1,5 +1,5 @@
 import ./network { Conditions }
-import ./plan { enroll }
+import ./plan { Departure, Manner, enroll }
 import ./playback { Fate }
 import ./schedule { Schedule }
 
@@ -21,10 +21,11 @@ fn calm_plan(school: School, seconds: Size) -> Plan {
   }
 }
 
-// How many centers a tree could hold if every place were used.
+// How many centers a tree could hold at the end, if every place were used.
 fn could_connect(plan: Plan, stripe: Stripe) -> Int {
-  relayed = plan.classrooms.filter(room => room.stripe == stripe).sum(room => room.capacity)
-  min(plan.classrooms.size, plan.feeds + relayed)
+  staying = plan.classrooms.filter(room => room.departure is none)
+  relayed = staying.filter(room => room.stripe == stripe).sum(room => room.capacity)
+  min(staying.size, plan.feeds + relayed)
 }
 
 test "every place is used, and each connected center plays its whole stripe" (school: School) {
@@ -62,4 +63,56 @@ test "packets from too far down a chain are late" {
   ended = run(plan)
   expect ended.connected(0).map(id => ended.center(id).playback.fates[0])
     == [Fate.played, :played, :late, :late].map(fate => List.filled(10, fate))
+}
+
+test "one departure interrupts only the stripe that it relayed" (
+  school: School,
+  pick: u8,
+  manner: Manner,
+) {
+  var plan = calm_plan(school, 5)
+  before = run(calm_plan(school, 1))
+  gone = 1 + Int(pick) % plan.classrooms.size
+  plan.classrooms[gone - 1].departure = Departure { at: 730ms, manner }
+  ended = run(plan)
+
+  for stripe in 0..school.stripes {
+    expect ended.connected(stripe).size == could_connect(plan, stripe)
+    for id in ended.connected(stripe) {
+      expect ended.center(id).playback.fates[stripe][49] == :played
+    }
+
+    if stripe == plan.classrooms[gone - 1].stripe { continue }
+    for id in before.connected(stripe).filter(id => id != gone) {
+      expect ended.center(id).playback.fates[stripe] == List.filled(50, Fate.played)
+    }
+  }
+}
+
+test "the trees mend after many departures close together" (
+  school: School,
+  departures: List<(u8, u8, Manner)>,
+) {
+  var plan = calm_plan(school, 10)
+  for (pick, when, manner) in departures {
+    at = Int(pick) % plan.classrooms.size
+    plan.classrooms[at].departure = Departure { at: 5ms * Int(when), manner }
+  }
+
+  ended = run(plan)
+  for stripe in 0..school.stripes {
+    expect ended.connected(stripe).size == could_connect(plan, stripe)
+  }
+}
+
+test "a goodbye costs the orphans less than a crash does" {
+  manner = each(Manner.all)
+  var plan = calm_plan(School { stripes: 1, feeds: 1, capacities: [5, 2, 0, 0], seed: 1 }, 4)
+  plan.classrooms[0].departure = Departure { at: 1s, manner }
+  ended = run(plan)
+  expect ended.connected(0) == [2, 3, 4]
+  for id in 2..=4 {
+    missed = ended.center(id).playback.fates[0].count(fate => fate != :played)
+    expect if manner == :leave { 1 <= missed <= 5 } else { 8 <= missed <= 15 }
+  }
 }

@@ -90,6 +90,8 @@ pub fn Uplink.tick(edit self, opening: Int?, timing: Timing, now: Duration) -> L
   }
 }
 
+pub fn Uplink.goodbye(self) -> Envelope? { @parent().map(parent => @send(parent, :leave(@ticket))) }
+
 // The nearest ancestor comes first, since it's the one that has just lost a child.
 fn Uplink.try_next_lead(edit self, now: Duration) -> List<Envelope> {
   if @leads.pop() is some(lead) { return @ask(lead, now) }
