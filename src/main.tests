@@ -56,6 +56,10 @@ test "options that make no sense are refused" with scenarios {
     expect run_command("--crash 21=1s") == refusal("--crash: there's no center 21")
     expect run_command("--leave 1=30s") == refusal("--leave: the lecture is over by 30s")
     expect run_command("--crash 1=1s --leave 1=2s") == refusal("center 1 departs twice")
+    expect run_command("--arrive 21=1s") == refusal("--arrive: there's no center 21")
+    expect run_command("--arrive 1=1s --arrive 1=2s") == refusal("center 1 arrives twice")
+    expect run_command("--arrive 1=2s --crash 1=1s")
+      == refusal("center 1 departs before it arrives")
     expect run_command("--capacity 1,,2")
       == refusal("--capacity must be whole numbers with commas between them, as in 6,4,0")
   })
@@ -69,5 +73,15 @@ test "a center that departs is out of the trees, and is judged on what it stayed
       run_command("--centers 2 --stripes 1 --length 1s --delay 200ms {option} 2=650ms").stdout
     expect report.contains("Stripe 1 reaches 1 of 1\n  institute (1/2) -> 1\n\n")
     expect report.contains("1.00     0        0  -        =====.....  {note} at 650ms\n")
+  })
+}
+
+test "a latecomer is judged from when it arrives" with scenarios {
+  with_tool(() => {
+    lecture = "--centers 1 --stripes 1 --length 1s --arrive 1=400ms"
+    expect run_command(lecture).stdout
+      .contains("0.83     0        1  1        ....0=====  arrived at 400ms\n")
+    expect run_command("{lecture} --leave 1=500ms").stdout
+      .contains("-     0        0  -        ..........  arrived at 400ms, left at 500ms\n")
   })
 }

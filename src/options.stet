@@ -10,21 +10,23 @@ pub data Options {
   stripes: Count = 3,   // how many stripes the lecture is divided into
   // how many children centers 1, 2 and so on can feed; the list repeats
   capacity: Capacities = Capacities { pattern: [6, 4, 3] },
-  feeds: Count = 2,                   // how many centers the institute can feed in each stripe
-  length: Positive = 30s,             // how long the lecture lasts
-  delay: NotNegative = 1s,            // how long after it's sent a packet is played
-  lead_in: NotNegative = 5s,          // how long before the lecture the centers start
-  min_latency: Positive = 10ms,       // the least time that a message takes
-  max_latency: Positive = 60ms,       // the most time that a message takes
-  loss: Percent = 0.0,                // the percentage of messages that are lost
-  crash: List<(Count, NotNegative)>,  // a center falls silent at this time
-  leave: List<(Count, NotNegative)>,  // a center says goodbye and goes at this time
-  seed: u64 = 1,                      // chooses the latencies and losses
+  feeds: Count = 2,                    // how many centers the institute can feed in each stripe
+  length: Positive = 30s,              // how long the lecture lasts
+  delay: NotNegative = 1s,             // how long after it's sent a packet is played
+  lead_in: NotNegative = 5s,           // how long before the lecture the centers start
+  min_latency: Positive = 10ms,        // the least time that a message takes
+  max_latency: Positive = 60ms,        // the most time that a message takes
+  loss: Percent = 0.0,                 // the percentage of messages that are lost
+  arrive: List<(Count, NotNegative)>,  // a center is away until this time
+  crash: List<(Count, NotNegative)>,   // a center falls silent at this time
+  leave: List<(Count, NotNegative)>,   // a center says goodbye and goes at this time
+  seed: u64 = 1,                       // chooses the latencies and losses
 } where min_latency <= max_latency, "--min-latency is above --max-latency"
 
 pub Options is cli.Cli {
   capacity as "--capacity N,N,...",
   loss as "--loss PERCENT",
+  arrive as "--arrive CENTER=TIME",
   crash as "--crash CENTER=TIME",
   leave as "--leave CENTER=TIME"
 }
@@ -56,11 +58,22 @@ pub fn Options.plan(self) -> Plan {
   pattern = @capacity.pattern
   capacities = List.filled_by(@centers, at => Size(pattern[at % pattern.size]))
   var classrooms = enroll(capacities, @stripes)
+  for (center, at) in @arrive {
+    @check_event("arrive", center, at)
+    edit room = classrooms[center - 1]
+    if room.late_arrival is not none { fail Conflict { message: "center {center} arrives twice" } }
+    room.late_arrival = at
+  }
+
   for (manner, departures) in [(Manner.crash, @crash), (Manner.leave, @leave)] {
     for (center, at) in departures {
       @check_event(manner.name, center, at)
       edit room = classrooms[center - 1]
       if room.departure is not none { fail Conflict { message: "center {center} departs twice" } }
+      if not room.is_present(at) {
+        fail Conflict { message: "center {center} departs before it arrives" }
+      }
+
       room.departure = Departure { at, manner }
     }
   }

@@ -12,13 +12,19 @@ pub data Plan {
   seed: u64,
 }
 
-pub data Classroom { capacity: Strength, stripe: Stripe, departure: Departure? = none }
+pub data Classroom {
+  capacity: Strength,
+  stripe: Stripe,
+  late_arrival: Duration? = none,
+  departure: Departure? = none,
+}
 
 // A center that crashes just falls silent, and one that leaves says goodbye. Neither comes back.
 pub type Manner = crash | leave
 pub data Departure { at: Duration, manner: Manner }
 
 pub fn Classroom.is_present(self, now: Duration) -> Bool {
+  if @late_arrival is some(arrival) and now < arrival { return false }
   if @departure is some(departure) { now < departure.at } else { true }
 }
 

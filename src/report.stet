@@ -97,11 +97,16 @@ fn reception_row(ended: Simulation, id: NodeId, packets_per_mark: Size) -> List<
 }
 
 fn note(room: Classroom) -> Text {
-  departure = room.departure else return ""
-  match departure.manner {
-    :crash => "crashed at {departure.at}"
-    :leave => "left at {departure.at}"
+  var notes = List<Text>()
+  if room.late_arrival is some(at) { notes.push("arrived at {at}") }
+  if room.departure is some(departure) {
+    notes.push(match departure.manner {
+      :crash => "crashed at {departure.at}"
+      :leave => "left at {departure.at}"
+    })
   }
+
+  notes.join(", ")
 }
 
 // This rounds down, so that a classroom with any gap never shows full marks.

@@ -116,3 +116,14 @@ test "a goodbye costs the orphans less than a crash does" {
     expect if manner == :leave { 1 <= missed <= 5 } else { 8 <= missed <= 15 }
   }
 }
+
+test "a strong latecomer displaces a weak relay, which then hangs under it" (seed: u64) {
+  var plan = calm_plan(School { stripes: 1, feeds: 1, capacities: [2, 0, 0, 3], seed }, 2)
+  plan.classrooms[3].late_arrival = 1s
+  ended = run(plan)
+  expect ended.children(institute_id, 0) == [4]
+  expect ended.children(4, 0) == [1]
+  expect ended.children(1, 0) == [2, 3]
+  expect ended.center(4).playback.fates[0][..10] == List.filled(10, Fate.missing)
+  for center in ended.centers { expect center.playback.fates[0][19] == :played }
+}
