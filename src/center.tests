@@ -56,3 +56,34 @@ test "a center that leaves tells its children and all its parents" {
   expect relaying_center().goodbyes()
     == [down(7, 8, 1, :turn_away(4, none)), up(7, 0, 0, :leave(1)), up(7, 0, 1, :leave(1))]
 }
+
+// Gives a center what's addressed to it, and returns its replies.
+fn Center.hear_all(edit self, sent: [Envelope]) -> List<Envelope> {
+  var replies = List<Envelope>()
+  for envelope in sent {
+    if envelope.to == @relay.id { replies.append(@receive(envelope, 0s)) }
+  }
+
+  replies
+}
+
+test "a loop that forms on stale ancestry is broken at the next beat" {
+  one_stripe = Schedule { ..two_stripes, stripes: 1 }
+  var a = Center.new(1, 0, 2, one_stripe), b = Center.new(2, 0, 2, one_stripe)
+
+  // Each is displaced and referred to the other, and gets an offer that the other had made while
+  // it was still under the institute.
+  _ = a.tick(timing, 0s) + b.tick(timing, 0s)
+  _ = a.hear_all([down(0, 1, 0, :advert(1, [0]))]) + b.hear_all([down(0, 2, 0, :advert(1, [0]))])
+  offers = a.hear_all([up(2, 1, 0, :ask(2, 2))]) + b.hear_all([up(1, 2, 0, :ask(2, 2))])
+  _ = a.hear_all([down(0, 1, 0, :turn_away(1, 2))] + offers)
+  _ = b.hear_all([down(0, 2, 0, :turn_away(1, 1))] + offers)
+  expect a.uplinks[0].parent() == 2 and b.uplinks[0].parent() == 1
+
+  // A packet goes around only once.
+  around = b.hear_all(a.hear_all([down(0, 1, 0, :packet(0))]))
+  expect around == [down(2, 1, 0, :packet(0))] and a.hear_all(around).is_empty()
+
+  expect b.hear_all(a.tick(timing, 0s)) == [up(2, 1, 0, :leave(2)), up(2, 0, 0, :ask(3, 2))]
+  expect b.uplinks[0].parent() is none
+}

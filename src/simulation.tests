@@ -1,6 +1,7 @@
 import ./network { Conditions }
 import ./plan { Departure, Manner, enroll }
 import ./playback { Fate }
+import ./protocol { Envelope }
 import ./schedule { Schedule }
 
 type Stripes = Int where 1 <= it <= 4
@@ -126,4 +127,70 @@ test "a strong latecomer displaces a weak relay, which then hangs under it" (see
   expect ended.children(1, 0) == [2, 3]
   expect ended.center(4).playback.fates[0][..10] == List.filled(10, Fate.missing)
   for center in ended.centers { expect center.playback.fates[0][19] == :played }
+}
+
+type Loss = Int where 0 <= it <= 60
+type Mishap = arrives_late | departs(Manner)
+data Storm { loss: Loss, latency: u8, delay: u8, mishaps: List<(u8, u8, Mishap)> }
+
+// The trees are still forming as the lecture starts, on a slow network that loses messages.
+fn stormy_plan(school: School, storm: Storm) -> Plan {
+  var plan = calm_plan(school, 4)
+  plan.lead_in = 0s
+  plan.schedule.playback_delay = 2ms * Int(storm.delay)
+  plan.conditions = Conditions {
+    min_latency: 1ms,
+    max_latency: 1ms + 2ms * Int(storm.latency),
+    loss: F64(storm.loss),
+  }
+
+  for (pick, when, mishap) in storm.mishaps {
+    edit room = plan.classrooms[Int(pick) % school.capacities.size]
+    match mishap {
+      :arrives_late => room.late_arrival = 15ms * Int(when)
+      :departs(manner) => room.departure = Departure { at: 15ms * Int(when), manner }
+    }
+  }
+
+  plan
+}
+
+// This looks only at the messages, and works out for itself what should have been played.
+test "in a storm, the traffic keeps the rules and agrees with what's played" (
+  school: School,
+  storm: Storm,
+) {
+  plan = stormy_plan(school, storm)
+  var uploads = Map<(NodeId, Stripe, PacketNumber), Int>()
+  var earliest = Map<(NodeId, Stripe, PacketNumber), Duration>()
+  ended = run_watched(plan, delivery => {
+    Envelope { from, to, stripe, message } = delivery.envelope
+    if message is :down(:advert(_, ancestry)) {
+      expect ancestry.last() == from and Set.of(ancestry).size == ancestry.size
+    }
+
+    if message is :down(:packet(number)) {
+      uploads.increment((from, stripe, number))
+      _ = earliest.get_or_insert((to, stripe, number), delivery.at)
+    }
+  })
+
+  for (from, stripe, number), copies in uploads {
+    if from == institute_id {
+      expect copies <= school.feeds
+    } else {
+      expect copies <= school.capacities[from - 1]
+      expect stripe == plan.classrooms[from - 1].stripe
+      expect earliest.has((from, stripe, number))
+    }
+  }
+
+  for id in 1..=school.capacities.size {
+    for stripe, fates in ended.center(id).playback.fates {
+      expect fates == List.filled_by(40, number => match earliest.get((id, stripe, number)) {
+        none => Fate.missing
+        some(at) => if at > 100ms * number + 2ms * Int(storm.delay) { :late } else { :played }
+      })
+    }
+  }
 }
