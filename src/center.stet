@@ -11,6 +11,7 @@ pub type Center {
   pub readonly uplinks: List<Uplink>,  // by stripe
   pub readonly playback: Playback,
 }
+  claim @relay.stripe < @uplinks.size
   claim every stripe, uplink in @uplinks { uplink.stripe == stripe and uplink.center == @relay.id }
   claim every method {
     @relay.id == old @relay.id
@@ -21,7 +22,7 @@ pub type Center {
 pub fn Center.new(id: NodeId, assigned: Stripe, capacity: Strength, schedule: Schedule) -> Center {
   require assigned < schedule.stripes
   claim result.relay.id == id and result.relay.stripe == assigned
-  claim result.relay.capacity == capacity
+  claim result.relay.capacity == capacity and result.playback.schedule == schedule
 
   Center {
     relay: Relay.new(id, assigned, capacity),
@@ -65,6 +66,27 @@ pub fn Center.receive(edit self, envelope: Envelope, now: Duration) -> List<Enve
     every sent in result { sent.message is not :down(:packet(_)) }
   }
 
+  // An advert that names this center as an ancestor never wins it a parent, or keeps one.
+  claim if envelope.message is :down(:advert(ticket, ancestry)) and ancestry.has(@relay.id) {
+    before = (old @uplinks)[envelope.stripe]
+    if before.is_current(envelope.from, ticket) {
+      @uplinks[envelope.stripe].link is not :attached(_)
+    } else {
+      @uplinks[envelope.stripe].link == before.link
+    }
+  }
+
+  // Nothing counts as played except a packet that was here by its deadline, and each of those does.
+  claim @playback.schedule == old @playback.schedule
+  claim every stripe, fates in @playback.fates {
+    every number, fate in fates {
+      was = (old @playback.fates)[stripe][number]
+      is_this_packet = stripe == envelope.stripe and envelope.message == :down(:packet(number))
+      is_in_time = was == :missing and is_this_packet and now <= @playback.schedule.deadline(number)
+      (fate == :played) == (was == :played or is_in_time)
+    }
+  }
+
   Envelope { from, stripe, message, .. } = envelope
   match message {
     :up(request) if stripe == @relay.stripe =>
@@ -84,6 +106,7 @@ pub fn Center.receive(edit self, envelope: Envelope, now: Duration) -> List<Enve
 pub fn Center.tick(edit self, timing: Timing, now: Duration) -> List<Envelope> {
   claim is_parent_only_in(@relay.stripe, result)
   claim every sent in result { sent.message is not :down(:packet(_)) }
+  claim @playback == old @playback
 
   var sent = @relay.tick(@uplinks[@relay.stripe].ancestry(), timing, now)
   for edit uplink in @uplinks {

@@ -10,6 +10,8 @@ pub type Institute {
   claim every stripe, relay in @relays { relay.stripe == stripe and relay.capacity == @feeds }
 
 pub fn Institute.new(stripes: Size, feeds: Strength) -> Institute {
+  claim result.feeds == feeds
+
   Institute {
     feeds,
     relays: List.filled_by(stripes, stripe => Relay.new(institute_id, stripe, feeds)),
