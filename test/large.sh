@@ -1,0 +1,25 @@
+#!/bin/sh
+# Runs the built program, $PROGRAM, on 2,000 centers, and crashes one that the institute feeds.
+set -eu
+
+lecture="--centers 2000 --stripes 4 --capacity 8,5,3 --length 10s"
+"$PROGRAM" $lecture > calm
+top=$(awk '$1 == "institute" { print $4; exit }' calm)
+"$PROGRAM" $lecture --crash "$top=2s" > out
+
+[ "$(grep -c '^Stripe . reaches 1999 of 1999$' out)" = 4 ] || { echo "a tree didn't mend"; exit 1; }
+
+# A row's columns are: center, relays, fewest, average, late, missing, gaps in and timeline.
+awk -v top="$top" '
+  $1 == "center" { in_table = 1; next }
+  in_table && NF == 0 { exit }
+  in_table && $1 != top {
+    rows++
+    if ($7 == "1") { interrupted++ } else if ($7 != "-") { wrong++ }
+    if ($3 < 3 || NF != 8 || $8 !~ /=====$/) { wrong++ }
+  }
+  END {
+    print rows + 0 " rows, " interrupted + 0 " interrupted in stripe 1, " wrong + 0 " wrong"
+    exit !(rows == 1999 && interrupted > 100 && wrong == 0)
+  }
+' out
