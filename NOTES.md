@@ -12,3 +12,17 @@
 4. A packet that reaches me late never counts as played, and one that reaches me in time counts once.
 5. When one center departs, I lose at most one stripe: the one that it relayed.
 6. Once things are quiet, I get every stripe that has a place to spare.
+
+## Other rules
+- Each stripe has ten packets a second, and the length is rounded up to a whole packet.
+- A packet's deadline is `--delay` after the institute sends it. One that arrives exactly then is in time.
+- Lost packets aren't sent again. A late packet is still passed on, so it shows as late further down too.
+- Stripes are assigned before the start, strongest center first, each to the stripe with the least capacity so far. They aren't reassigned, so a stripe that loses too many relays stays short of places.
+- Capacity counts children. Control messages don't use any, and they're delayed and lost as packets are.
+- A neighbor is taken for gone after 800ms of silence plus twice `--max-latency`, which is all that a node knows of the network.
+- A relay that's cut off from the institute takes no new children until it's back.
+- The institute never fails. A center arrives at most once and departs at most once, in that order, before the lecture ends.
+- A classroom's numbers cover just the packets that it was present for, from sending to deadline. So its timeline ends `--delay` before it departs, and the time that a latecomer spends finding parents counts as missing.
+- The average is rounded down, so any gap shows.
+- A tree shows only the links that both ends agree on when the lecture ends. Centers that have departed aren't counted in it.
+- Counts and capacities on the command line have to fit in 32 bits. The exit code is 2 for a wrong option, and 3 if the report can't be written.
