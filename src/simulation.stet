@@ -24,9 +24,11 @@ pub fn run(plan: Plan) -> Simulation {
 pub fn run_watched(plan: Plan, watch: fn(Delivery)) -> Simulation {
   var simulation = Simulation.new(plan)
   for (now, event) in agenda(plan) {
-    while simulation.network.next(now) is some(delivery) { simulation.deliver(delivery, watch) }
+    simulation.deliver_until(now, watch)
     simulation.perform(event, now)
   }
+
+  simulation.deliver_until(plan.schedule.length(), watch)
 
   // The trees stay as they were when the lecture ended, and the last packets run down them.
   while simulation.network.next(none) is some(delivery) {
@@ -77,6 +79,10 @@ fn Simulation.perform(edit self, event: Event, now: Duration) {
       }
     }
   }
+}
+
+fn Simulation.deliver_until(edit self, now: Duration, watch: fn(Delivery)) {
+  while @network.next(now) is some(delivery) { @deliver(delivery, watch) }
 }
 
 fn Simulation.deliver(edit self, delivery: Delivery, watch: fn(Delivery)) {

@@ -66,6 +66,19 @@ test "packets from too far down a chain are late" {
     == [Fate.played, :played, :late, :late].map(fate => List.filled(10, fate))
 }
 
+test "the trees are as they were when the lecture ended, and not at its last packet" {
+  // The center asks as the only packet is sent, and has its answer two latencies later.
+  (latency, is_in_time) = each((20ms, true), (50ms, true), (51ms, false))
+  plan = Plan {
+    ..calm_plan(School { stripes: 1, feeds: 1, capacities: [0], seed: 1 }, 1),
+    schedule: Schedule { stripes: 1, packets: 1, playback_delay: 1s },
+    lead_in: 0s,
+    conditions: Conditions { min_latency: latency, max_latency: latency, loss: 0.0 },
+  }
+
+  expect run(plan).connected(0).has(1) == is_in_time
+}
+
 test "one departure interrupts only the stripe that it relayed" (
   school: School,
   pick: u8,
