@@ -1,6 +1,6 @@
 // A simulated network that delays, reorders and loses messages. The same seed gives the same run.
 import random
-import ./protocol { Envelope, Timing }
+import ./protocol { Envelope, Timing, beat }
 
 pub type Percent = F64 where 0.0 <= it <= 100.0, "must be from 0 to 100"
 
@@ -8,7 +8,18 @@ pub type Percent = F64 where 0.0 <= it <= 100.0, "must be from 0 to 100"
 pub data Conditions { min_latency: Duration, max_latency: Duration, loss: Percent }
   where 0s < min_latency <= max_latency
 
-pub fn Conditions.timing(self) -> Timing { Timing { round_trip: @max_latency * 2 } }
+pub fn Conditions.timing(self) -> Timing {
+  claim result.round_trip == @max_latency + @max_latency
+
+  Timing { round_trip: @max_latency * 2 }
+}
+
+// A neighbor that's still there isn't taken for gone, even if three heartbeats in a row are lost,
+// the one before them is quick, and the one after them is slow.
+pub proof fn slow_is_not_gone(conditions: Conditions, quick: Duration, slow: Duration) {
+  require conditions.min_latency <= quick, slow <= conditions.max_latency
+  claim beat * 4 + slow - quick <= conditions.timing().silence_limit()
+}
 
 pub data Delivery { at: Duration, envelope: Envelope }
 

@@ -38,4 +38,8 @@ pub data Timing { round_trip: Duration }
 
 // How long a neighbor can be silent before it's taken for gone. This rides out three lost
 // heartbeats in a row.
-pub fn Timing.silence_limit(self) -> Duration { beat * 4 + @round_trip }
+pub fn Timing.silence_limit(self) -> Duration {
+  claim result == 800ms + @round_trip
+
+  beat * 4 + @round_trip
+}

@@ -119,6 +119,9 @@ pub fn Relay.opening(self) -> Int? {
 
 // Drops the children that have gone silent, and sends a heartbeat to the rest.
 pub fn Relay.tick(edit self, ancestry: [NodeId], timing: Timing, now: Duration) -> List<Envelope> {
+  claim @children
+    == (old @children).filter(child => now - child.heard_at <= 800ms + timing.round_trip)
+
   @children.retain(child => now - child.heard_at <= timing.silence_limit())
   @children.map(child => @advert(child, ancestry))
 }

@@ -103,6 +103,62 @@ test "one departure interrupts only the stripe that it relayed" (
   }
 }
 
+type SlowMillis = Int where 100 <= it <= 2000
+
+// Like a calm plan, but a message can take much longer than a beat, or hardly any time.
+fn slow_plan(school: School, longest: Duration) -> Plan {
+  var plan = calm_plan(school, 60)
+  plan.lead_in = 60s
+  plan.schedule.playback_delay = longest * school.capacities.size
+  plan.conditions = Conditions { min_latency: 1ms, max_latency: longest, loss: 0.0 }
+  plan
+}
+
+test "on a slow network, nobody gives up on a neighbor that's still there" (seed: u64) {
+  school = School { stripes: 2, feeds: 1, capacities: [3, 3, 2, 2, 0], seed }
+  for center in run(slow_plan(school, 2s)).centers {
+    expect center.playback.fates == List.filled(2, List.filled(600, Fate.played))
+  }
+}
+
+test "on a slow network too, one departure interrupts only the stripe that it relayed" (
+  school: School,
+  longest: SlowMillis,
+  pick: u8,
+  when: u8,
+  manner: Manner,
+) {
+  var plan = slow_plan(school, longest * 1ms)
+  before = run(plan)
+  gone = 1 + Int(pick) % plan.classrooms.size
+  plan.classrooms[gone - 1].departure = Departure { at: 10ms * Int(when), manner }
+  ended = run(plan)
+
+  for stripe in 0..school.stripes {
+    expect ended.connected(stripe).size == could_connect(plan, stripe)
+    if stripe == plan.classrooms[gone - 1].stripe { continue }
+    for id in before.connected(stripe).filter(id => id != gone) {
+      expect ended.center(id).playback.fates[stripe] == List.filled(600, Fate.played)
+    }
+  }
+}
+
+test "a crash is noticed after 800ms of silence plus twice the longest latency" {
+  // The parent's last advert is sent at 0s, and the child looks at its timer once each beat.
+  (latency, noticed) = each((50ms, 1s), (300ms, 1.8s), (1s, 4s))
+  var plan = calm_plan(School { stripes: 1, feeds: 1, capacities: [1, 0], seed: 1 }, 6)
+  plan.lead_in = 20s
+  plan.conditions = Conditions { min_latency: latency, max_latency: latency, loss: 0.0 }
+  plan.classrooms[0].departure = Departure { at: 1ms, manner: :crash }
+
+  var asks = List<Duration>()
+  _ = run_watched(plan, delivery => {
+    if delivery.at > 0s and delivery.envelope.message is :up(:ask(_, _)) { asks.push(delivery.at) }
+  })
+
+  expect asks.first() == noticed + latency
+}
+
 test "the trees mend after many departures close together" (
   school: School,
   departures: List<(u8, u8, Manner)>,

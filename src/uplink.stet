@@ -79,6 +79,13 @@ pub fn Uplink.hear_turn_away(
 
 // `opening` is what this center has to offer below it in this tree.
 pub fn Uplink.tick(edit self, opening: Int?, timing: Timing, now: Duration) -> List<Envelope> {
+  // A parent is kept until it has been silent for too long, and no longer.
+  claim if old @link is :attached(parent) and now - parent.heard_at <= 800ms + timing.round_trip {
+    @link == old @link
+  } else {
+    @link is not :attached(_)
+  }
+
   match @link {
     :resting => @ask(institute_id, now)
     :asking(_, since) => if now - since > timing.round_trip { @try_next_lead(now) } else { [] }
