@@ -1,7 +1,7 @@
 // A classroom: a child in every stripe's tree, and a parent in just one. It learns about other
 // nodes only from the messages that it's given, and acts only by the ones that it returns.
 import ./playback { Fate, Playback }
-import ./protocol { Envelope, NodeId, Strength, Timing }
+import ./protocol { Envelope, NodeId, Strength, Timing, advertises_only }
 import ./relay { Relay }
 import ./schedule { Schedule, Stripe }
 import ./uplink { Uplink }
@@ -23,6 +23,7 @@ pub fn Center.new(id: NodeId, assigned: Stripe, capacity: Strength, schedule: Sc
   require assigned < schedule.stripes
   claim result.relay.id == id and result.relay.stripe == assigned
   claim result.relay.capacity == capacity and result.playback.schedule == schedule
+  claim every uplink in result.uplinks { uplink.link is :resting }
 
   Center {
     relay: Relay.new(id, assigned, capacity),
@@ -37,6 +38,15 @@ pub fn Center.new(id: NodeId, assigned: Stripe, capacity: Strength, schedule: Sc
 spec fn is_parent_only_in(stripe: Stripe, sent: [Envelope]) -> Bool {
   every envelope in sent {
     if envelope.message is :down(_) { envelope.stripe == stripe }
+  }
+}
+
+// The ancestry that a center's parent gave it in its own stripe, if it has one, and then the
+// center.
+spec fn line_down_to(center: Center) -> [NodeId] {
+  match center.uplinks[center.relay.stripe].link {
+    :attached(parent) => parent.ancestry + [center.relay.id]
+    else => [center.relay.id]
   }
 }
 
@@ -76,6 +86,22 @@ pub fn Center.receive(edit self, envelope: Envelope, now: Duration) -> List<Enve
     }
   }
 
+  // A center advertises its parent's ancestry with itself added, so a loop brings its own id back.
+  claim advertises_only(line_down_to(self), result)
+
+  // What it holds as its parent's ancestry is that of the last advert that it accepted.
+  claim {
+    before = (old @uplinks)[envelope.stripe]
+    link = @uplinks[envelope.stripe].link
+    if envelope.message is :down(:advert(ticket, ancestry))
+        and before.is_current(envelope.from, ticket)
+        and not ancestry.has(@relay.id) {
+      link is :attached(parent) and parent.id == envelope.from and parent.ancestry == ancestry
+    } else {
+      link is not :attached(_) or link == before.link
+    }
+  }
+
   // Nothing counts as played except a packet that was here by its deadline, and each of those does.
   claim @playback.schedule == old @playback.schedule
   claim every stripe, fates in @playback.fates {
@@ -107,6 +133,12 @@ pub fn Center.tick(edit self, timing: Timing, now: Duration) -> List<Envelope> {
   claim is_parent_only_in(@relay.stripe, result)
   claim every sent in result { sent.message is not :down(:packet(_)) }
   claim @playback == old @playback
+  claim advertises_only(line_down_to(old self), result)
+
+  // Time passing can cost a center a parent, but can't give it one or change an ancestry.
+  claim @uplinks.size == old @uplinks.size and every stripe, uplink in @uplinks {
+    uplink.link is not :attached(_) or uplink.link == (old @uplinks)[stripe].link
+  }
 
   var sent = @relay.tick(@uplinks[@relay.stripe].ancestry(), timing, now)
   for edit uplink in @uplinks {
@@ -120,7 +152,7 @@ pub fn Center.tick(edit self, timing: Timing, now: Duration) -> List<Envelope> {
 // What a center says as it leaves on purpose, so that its neighbors needn't wait out its silence.
 pub fn Center.goodbyes(self) -> List<Envelope> {
   claim is_parent_only_in(@relay.stripe, result)
-  claim every sent in result { sent.message is not :down(:packet(_)) }
+  claim every sent in result { sent.message is :down(:turn_away(_, _)) | :up(:leave(_)) }
 
   @relay.goodbyes() + @uplinks.filter_map(uplink => uplink.goodbye())
 }

@@ -1,5 +1,5 @@
 // The source of the lecture, and the root of every stripe's tree.
-import ./protocol { Envelope, Strength, Timing, institute_id }
+import ./protocol { Envelope, Strength, Timing, advertises_only, institute_id }
 import ./relay { Relay }
 import ./schedule { PacketNumber }
 
@@ -19,12 +19,16 @@ pub fn Institute.new(stripes: Size, feeds: Strength) -> Institute {
 }
 
 pub fn Institute.receive(edit self, envelope: Envelope, now: Duration) -> List<Envelope> {
+  claim advertises_only([institute_id], result)
+
   :up(request) = envelope.message else panic("the institute is nobody's child")
   @relays[envelope.stripe].receive(envelope.from, request, [institute_id], now)
 }
 
 // Call this once each beat.
 pub fn Institute.tick(edit self, timing: Timing, now: Duration) -> List<Envelope> {
+  claim advertises_only([institute_id], result)
+
   var sent = List<Envelope>()
   for edit relay in @relays { sent.append(relay.tick([institute_id], timing, now)) }
   sent

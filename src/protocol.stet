@@ -30,6 +30,13 @@ pub type ToChild =
   | turn_away(ticket: Ticket, instead: NodeId?)
   | packet(number: PacketNumber)
 
+// Whether each advert among these messages has this ancestry.
+pub spec fn advertises_only(ancestry: [NodeId], sent: [Envelope]) -> Bool {
+  every envelope in sent {
+    if envelope.message is :down(:advert(_, advertised)) { advertised == ancestry }
+  }
+}
+
 // How often each node sends its heartbeats and checks its timers.
 pub const beat = 200ms
 

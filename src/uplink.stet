@@ -34,6 +34,9 @@ pub fn Uplink.ancestry(self) -> List<NodeId> {
 
 // Whether a message belongs to the request or the place that's in hand.
 pub fn Uplink.is_current(self, from: NodeId, ticket: Ticket) -> Bool {
+  spec is_asked = @link is :asking(node, _) and node == from
+  claim result == (ticket == @ticket and (is_asked or @parent() == from))
+
   ticket == @ticket and match @link {
     :resting => false
     :asking(node, _) => node == from
