@@ -1,7 +1,7 @@
 // A classroom: a child in every stripe's tree, and a parent in just one. It learns about other
 // nodes only from the messages that it's given, and acts only by the ones that it returns.
 import ./playback { Fate, Playback }
-import ./protocol { Envelope, NodeId, Strength, Timing, advertises_only }
+import ./protocol { Envelope, NodeId, Strength, Timing, advertises_only, institute_id }
 import ./relay { Relay }
 import ./schedule { Schedule, Stripe }
 import ./uplink { Uplink }
@@ -100,6 +100,12 @@ pub fn Center.receive(edit self, envelope: Envelope, now: Duration) -> List<Enve
     } else {
       link is not :attached(_) or link == before.link
     }
+  }
+
+  // It takes no new child while it's cut off, and never one of its own ancestors.
+  claim every child in @relay.children {
+    line = line_down_to(self)
+    (old @relay).feeds(child.id) or (line[0] == institute_id and not line.has(child.id))
   }
 
   // Nothing counts as played except a packet that was here by its deadline, and each of those does.

@@ -30,6 +30,10 @@ pub fn Relay.new(id: NodeId, stripe: Stripe, capacity: Strength) -> Relay {
   Relay { id, stripe, capacity }
 }
 
+pub spec fn Relay.feeds(self, id: NodeId) -> Bool {
+  any child in @children { child.id == id }
+}
+
 pub fn Relay.receive(
   edit self,
   from: NodeId,
@@ -37,6 +41,29 @@ pub fn Relay.receive(
   ancestry: [NodeId],
   now: Duration,
 ) -> List<Envelope> {
+  // Only a seeker becomes a child, and never in a branch that's cut off or that hangs under it.
+  spec may_join =
+    message is :ask(_, _) and ancestry.first() == institute_id and not ancestry.has(from)
+  claim every child in @children {
+    (old self).feeds(child.id) or (child.id == from and may_join)
+  }
+
+  // Such a seeker isn't refused while there's a free place, or a child that's weaker.
+  claim if may_join and message is :ask(_, strength) {
+    has_weaker = any child in old @children { child.strength < strength }
+    if old @children.size < @capacity or has_weaker { @feeds(from) }
+  }
+
+  // A child only goes at its own word, or for a stronger seeker when no place is free.
+  claim every child in old @children {
+    @feeds(child.id) or match message {
+      :ask(_, strength) =>
+        child.strength < strength and old @children.size == @capacity and @feeds(from)
+      :report(_, _) => false
+      :leave(ticket) => from == child.id and ticket == child.ticket
+    }
+  }
+
   match message {
     :ask(ticket, strength) => {
       // Until it reports, a relay is taken to have a free place.
