@@ -13,6 +13,10 @@ pub type Center {
 }
   claim @relay.stripe < @uplinks.size
   claim every stripe, uplink in @uplinks { uplink.stripe == stripe and uplink.center == @relay.id }
+  // It has no strength in the other trees, so it can't displace anyone there.
+  claim every stripe, uplink in @uplinks {
+    uplink.strength == if stripe == @relay.stripe { @relay.capacity } else { 0 }
+  }
   claim every method {
     @relay.id == old @relay.id
       and @relay.stripe == old @relay.stripe

@@ -7,10 +7,13 @@ pub type Institute {
   pub readonly feeds: Strength,      // how many centers it can feed directly in each stripe
   pub readonly relays: List<Relay>,  // by stripe
 }
-  claim every stripe, relay in @relays { relay.stripe == stripe and relay.capacity == @feeds }
+  claim every stripe, relay in @relays {
+    relay.id == institute_id and relay.stripe == stripe and relay.capacity == @feeds
+  }
+  claim every method { @feeds == old @feeds and @relays.size == old @relays.size }
 
 pub fn Institute.new(stripes: Size, feeds: Strength) -> Institute {
-  claim result.feeds == feeds
+  claim result.feeds == feeds and result.relays.size == stripes
 
   Institute {
     feeds,

@@ -13,15 +13,28 @@ pub type Simulation {
   pub readonly centers: List<Center>,  // center 1 is first
   network: Network,
 }
+  // Each node has the capacity, the stripe and the deadlines that the plan gives it, throughout.
+  claim @centers.size == @plan.classrooms.size and every at, center in @centers {
+    center.relay.id == at + 1
+      and center.relay.capacity == @plan.classrooms[at].capacity
+      and center.relay.stripe == @plan.classrooms[at].stripe
+      and center.playback.schedule == @plan.schedule
+  }
+  claim @institute.feeds == @plan.feeds and @institute.relays.size == @plan.schedule.stripes
+  claim every method { identical(@plan, old @plan) }
 
 type Event = tick | broadcast(PacketNumber) | leave(NodeId)
 
 pub fn run(plan: Plan) -> Simulation {
+  claim identical(result.plan, plan)
+
   run_watched(plan, _ => {})
 }
 
 // Shows `watch` each message that reaches a node.
 pub fn run_watched(plan: Plan, watch: fn(Delivery)) -> Simulation {
+  claim identical(result.plan, plan)
+
   var simulation = Simulation.new(plan)
   for (now, event) in agenda(plan) {
     simulation.deliver_until(now, watch)
