@@ -28,6 +28,7 @@ pub fn Center.new(id: NodeId, assigned: Stripe, capacity: Strength, schedule: Sc
   claim result.relay.id == id and result.relay.stripe == assigned
   claim result.relay.capacity == capacity and result.playback.schedule == schedule
   claim every uplink in result.uplinks { uplink.link is :resting }
+  claim every fates in result.playback.fates { not fates.has(:played) }
 
   Center {
     relay: Relay.new(id, assigned, capacity),
@@ -57,6 +58,7 @@ spec fn line_down_to(center: Center) -> [NodeId] {
 pub fn Center.receive(edit self, envelope: Envelope, now: Duration) -> List<Envelope> {
   require envelope.stripe < @uplinks.size
   claim is_parent_only_in(@relay.stripe, result)
+  claim every sent in result { sent.from == @relay.id }
 
   // Trouble in one tree doesn't spread to another.
   claim every sent in result { sent.stripe == envelope.stripe }
@@ -141,6 +143,7 @@ pub fn Center.receive(edit self, envelope: Envelope, now: Duration) -> List<Enve
 // Call this once each beat.
 pub fn Center.tick(edit self, timing: Timing, now: Duration) -> List<Envelope> {
   claim is_parent_only_in(@relay.stripe, result)
+  claim every sent in result { sent.from == @relay.id }
   claim every sent in result { sent.message is not :down(:packet(_)) }
   claim @playback == old @playback
   claim advertises_only(line_down_to(old self), result)
@@ -162,6 +165,7 @@ pub fn Center.tick(edit self, timing: Timing, now: Duration) -> List<Envelope> {
 // What a center says as it leaves on purpose, so that its neighbors needn't wait out its silence.
 pub fn Center.goodbyes(self) -> List<Envelope> {
   claim is_parent_only_in(@relay.stripe, result)
+  claim every sent in result { sent.from == @relay.id }
   claim every sent in result { sent.message is :down(:turn_away(_, _)) | :up(:leave(_)) }
 
   @relay.goodbyes() + @uplinks.filter_map(uplink => uplink.goodbye())

@@ -23,6 +23,9 @@ pub fn Institute.new(stripes: Size, feeds: Strength) -> Institute {
 
 pub fn Institute.receive(edit self, envelope: Envelope, now: Duration) -> List<Envelope> {
   claim advertises_only([institute_id], result)
+  claim every sent in result {
+    sent.from == institute_id and sent.message is not :down(:packet(_))
+  }
 
   :up(request) = envelope.message else panic("the institute is nobody's child")
   @relays[envelope.stripe].receive(envelope.from, request, [institute_id], now)
@@ -31,6 +34,9 @@ pub fn Institute.receive(edit self, envelope: Envelope, now: Duration) -> List<E
 // Call this once each beat.
 pub fn Institute.tick(edit self, timing: Timing, now: Duration) -> List<Envelope> {
   claim advertises_only([institute_id], result)
+  claim every sent in result {
+    sent.from == institute_id and sent.message is not :down(:packet(_))
+  }
 
   var sent = List<Envelope>()
   for edit relay in @relays { sent.append(relay.tick([institute_id], timing, now)) }
@@ -39,5 +45,15 @@ pub fn Institute.tick(edit self, timing: Timing, now: Duration) -> List<Envelope
 
 // Sends the packet with this number in every stripe.
 pub fn Institute.broadcast(self, number: PacketNumber) -> List<Envelope> {
+  claim every sent in result {
+    sent.from == institute_id and sent.message == :down(:packet(number))
+  }
+
+  claim every stripe in 0..@relays.size {
+    result.count(sent => sent.stripe == stripe) == @relays[stripe].children.size
+  }
+
+  claim every sent in result { sent.stripe < @relays.size }
+
   @relays.flat_map(relay => relay.forward(number))
 }

@@ -4,7 +4,7 @@ import ./center { Center }
 import ./institute { Institute }
 import ./network { Delivery, Network }
 import ./plan { Plan }
-import ./protocol { NodeId, beat, institute_id }
+import ./protocol { Envelope, NodeId, beat, institute_id }
 import ./schedule { PacketNumber, Stripe, sent_at }
 
 pub type Simulation {
@@ -25,6 +25,29 @@ pub type Simulation {
 
 type Event = tick | broadcast(PacketNumber) | leave(NodeId)
 
+// Whether each center that speaks as a parent does so in the stripe that it was assigned.
+spec fn keeps_to_stripes(plan: Plan, sent: [Envelope]) -> Bool {
+  every envelope in sent {
+    if envelope.message is :down(_) and envelope.from != institute_id {
+      plan.classrooms.get(envelope.from - 1) is some(room) and room.stripe == envelope.stripe
+    }
+  }
+}
+
+// Whether no packet goes out in more copies than its sender can upload.
+spec fn keeps_to_capacities(plan: Plan, sent: [Envelope]) -> Bool {
+  every envelope in sent {
+    if envelope.message is :down(:packet(_)) {
+      copies = sent.count(other => other.stripe == envelope.stripe)
+      if envelope.from == institute_id {
+        copies <= plan.feeds
+      } else {
+        plan.classrooms.get(envelope.from - 1) is some(room) and copies <= room.capacity
+      }
+    }
+  }
+}
+
 pub fn run(plan: Plan) -> Simulation {
   claim identical(result.plan, plan)
 
@@ -34,6 +57,18 @@ pub fn run(plan: Plan) -> Simulation {
 // Shows `watch` each message that reaches a node.
 pub fn run_watched(plan: Plan, watch: fn(Delivery)) -> Simulation {
   claim identical(result.plan, plan)
+
+  // Whatever is put on the network keeps to the plan.
+  claim before Network.send(_, sent, _) { keeps_to_stripes(plan, sent) }
+  claim before Network.send(_, sent, _) { keeps_to_capacities(plan, sent) }
+
+  // A center judges a packet by the time at which the network delivered it, and to that center.
+  claim before Center.receive(center, envelope, now) {
+    last Network.next returned some(delivery)
+      and delivery.at == now
+      and delivery.envelope == envelope
+      and envelope.to == center.relay.id
+  }
 
   var simulation = Simulation.new(plan)
   for (now, event) in agenda(plan) {
