@@ -155,18 +155,80 @@ pub fn Simulation.remains(self, id: NodeId) -> Bool { @is_present(id, @plan.sche
 
 pub fn Simulation.center(self, id: NodeId) -> read Center { @centers[id - 1] }
 
+// Whether the parent has a place for the child in this tree, the child takes it for its parent, and
+// both are still there at the end.
+pub spec fn Simulation.is_link(self, parent: NodeId, child: NodeId, stripe: Stripe) -> Bool {
+  if parent > @centers.size or child > @centers.size or child == institute_id { return false }
+  relay = if parent == institute_id {
+    @institute.relays.get(stripe)
+  } else {
+    @centers[parent - 1].relay
+  }
+
+  relay is some(above)
+    and above.stripe == stripe
+    and above.feeds(child)
+    and @centers[child - 1].uplinks.get(stripe) is some(below)
+    and below.link is :attached(believed)
+    and believed.id == parent
+    and @remains(parent)
+    and @remains(child)
+}
+
 // A node's children in one tree, in order. A link only counts if both ends remain and agree on it.
 pub fn Simulation.children(self, parent: NodeId, stripe: Stripe) -> List<NodeId> {
+  claim every child in result { @is_link(parent, child, stripe) }
+  claim every child: NodeId {
+    if @is_link(parent, child, stripe) { result.has(child) }
+  }
+
+  // No tree shows a node over its capacity, or relaying another stripe than its own.
+  claim if parent == institute_id {
+    result.size <= @plan.feeds
+  } else {
+    room = @plan.classrooms[parent - 1]
+    result.size <= if stripe == room.stripe { room.capacity } else { 0 }
+  }
+
   relay = if parent == institute_id { @institute.relays[stripe] } else { @center(parent).relay }
   if relay.stripe != stripe or not @remains(parent) { return [] }
   ids = relay.children.map(child => child.id)
-  ids.filter(id => @remains(id) and @center(id).uplinks[stripe].parent() == parent).sorted()
+  ids.filter(id => @hangs_under(id, parent, stripe)).sorted()
+}
+
+// Whether a center remains, and takes this node for its parent in one tree.
+fn Simulation.hangs_under(self, id: NodeId, parent: NodeId, stripe: Stripe) -> Bool {
+  @remains(id) and @center(id).uplinks[stripe].parent() == parent
 }
 
 // The centers that are connected to the institute in one tree, each after its parent.
 pub fn Simulation.connected(self, stripe: Stripe) -> List<NodeId> {
+  claim every at, id in result {
+    @is_link(institute_id, id, stripe) or any above in result[..at] { @is_link(above, id, stripe) }
+  }
+
+  // Nobody who hangs under the institute, or under one of these, is left out.
+  claim every parent: NodeId {
+    every child: NodeId {
+      if (parent == institute_id or result.has(parent)) and @is_link(parent, child, stripe) {
+        result.has(child)
+      }
+    }
+  }
+
   var found = @children(institute_id, stripe), done = 0
   while done < found.size {
+    invariant 0 <= done <= found.size
+    invariant every child: NodeId {
+      if @is_link(institute_id, child, stripe) { found.has(child) }
+    }
+
+    invariant every at in 0..done {
+      every child: NodeId {
+        if @is_link(found[at], child, stripe) { found.has(child) }
+      }
+    }
+
     found.append(@children(found[done], stripe))
     done += 1
   }

@@ -66,17 +66,37 @@ test "packets from too far down a chain are late" {
     == [Fate.played, :played, :late, :late].map(fate => List.filled(10, fate))
 }
 
-test "the trees are as they were when the lecture ended, and not at its last packet" {
-  // The center asks as the only packet is sent, and has its answer two latencies later.
-  (latency, is_in_time) = each((20ms, true), (50ms, true), (51ms, false))
-  plan = Plan {
-    ..calm_plan(School { stripes: 1, feeds: 1, capacities: [0], seed: 1 }, 1),
+// A lecture of 100ms, with no time for its one tree to form first.
+fn one_packet_plan(capacities: Capacities, latency: Duration) -> Plan {
+  Plan {
+    ..calm_plan(School { stripes: 1, feeds: 1, capacities, seed: 1 }, 1),
     schedule: Schedule { stripes: 1, packets: 1, playback_delay: 1s },
     lead_in: 0s,
     conditions: Conditions { min_latency: latency, max_latency: latency, loss: 0.0 },
   }
+}
 
-  expect run(plan).connected(0).has(1) == is_in_time
+test "the trees are as they were when the lecture ended, and not at its last packet" {
+  // The center asks as the only packet is sent, and has its answer two latencies later.
+  (latency, is_in_time) = each((20ms, true), (50ms, true), (51ms, false))
+  expect run(one_packet_plan([0], latency)).connected(0).has(1) == is_in_time
+}
+
+test "a link that only the parent believes in isn't in the tree" {
+  // The institute gives the place at 60ms, but its advert is still on the way at the end.
+  ended = run(one_packet_plan([0], 60ms))
+  expect ended.institute.relays[0].children.map(child => child.id) == [1]
+  expect ended.children(institute_id, 0).is_empty()
+}
+
+test "a link that only the child believes in isn't in the tree" {
+  // Center 2 displaces center 1 at 60ms, and neither has heard by the end.
+  var plan = one_packet_plan([0, 1], 60ms)
+  plan.lead_in = 1s
+  plan.classrooms[1].late_arrival = 0s
+  ended = run(plan)
+  expect ended.center(1).uplinks[0].parent() == institute_id
+  expect ended.children(institute_id, 0).is_empty()
 }
 
 test "one departure interrupts only the stripe that it relayed" (
