@@ -31,6 +31,10 @@ pub fn Classroom.is_present(self, now: Duration) -> Bool {
 // Whether the classroom was there for a packet, from when it was sent until it was due to be
 // played.
 pub fn Classroom.attends(self, schedule: Schedule, number: PacketNumber) -> Bool {
+  spec came_later = @late_arrival is some(arrival) and arrival > 100ms * number
+  spec went_sooner = @departure is some(departure) and departure.at <= schedule.deadline(number)
+  claim if schedule.playback_delay >= 0s { result == not (came_later or went_sooner) }
+
   @is_present(sent_at(number)) and @is_present(schedule.deadline(number))
 }
 

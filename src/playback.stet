@@ -7,6 +7,8 @@ pub type Playback {
   pub readonly schedule: Schedule,
   pub readonly fates: List<List<Fate>>,  // by stripe, and then by packet number
 }
+  claim @fates.size == @schedule.stripes
+    and every stripe in @fates { stripe.size == @schedule.packets }
 
 pub fn Playback.new(schedule: Schedule) -> Playback {
   claim result.schedule == schedule

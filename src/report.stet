@@ -1,9 +1,11 @@
 // Describes a finished lecture. People count stripes from 1.
 import unicode { Align }
 import ./plan { Classroom }
+import ./playback { Playback }
 import ./protocol { NodeId, institute_id }
-import ./schedule { PacketNumber, Stripe, sent_at }
+import ./schedule { Stripe, sent_at }
 import ./simulation { Simulation }
+import ./tally { Tally, fewest_played }
 
 const timeline_width = 30
 
@@ -61,39 +63,33 @@ fn reception(ended: Simulation) -> Text {
     """
 }
 
-// Only the packets that a classroom attended count for it or against it.
 fn reception_row(ended: Simulation, id: NodeId, packets_per_mark: Size) -> List<Text> {
   room = ended.plan.classrooms[id - 1]
   playback = ended.center(id).playback
-  schedule = ended.plan.schedule
-  numbers = List.filled_by(schedule.packets, number => PacketNumber(number))
-  attended = numbers.filter(number => room.attends(schedule, number))
-  in_time = attended.map(number => playback.stripes_played(number))
-
-  var gaps = List<Size>(), late = 0, missing = 0
-  for stripe, fates in playback.fates {
-    late += attended.count(number => fates[number] == :late)
-    missing += attended.count(number => fates[number] == :missing)
-    if attended.any(number => fates[number] != :played) { gaps.push(stripe + 1) }
-  }
-
-  var timeline = ""
-  for chunk in numbers.chunks(packets_per_mark) {
-    watched = chunk.filter(number => room.attends(schedule, number))
-    timeline.add(mark(watched.map(n => playback.stripes_played(n)).min(), schedule.stripes))
-  }
-
+  tally = Tally.of(room, playback)
   [
     "{id}",
     "{room.stripe + 1}",
-    if in_time.min() is some(fewest) { "{fewest}" } else { "-" },
-    average(in_time),
-    "{late}",
-    "{missing}",
-    list(gaps),
-    timeline,
+    if tally.in_time.min() is some(fewest) { "{fewest}" } else { "-" },
+    average(tally.in_time),
+    "{tally.late}",
+    "{tally.missing}",
+    list(tally.gaps.map(stripe => Size(stripe + 1))),
+    timeline(room, playback, packets_per_mark),
     note(room),
   ]
+}
+
+fn timeline(room: Classroom, playback: Playback, packets_per_mark: Size) -> Text {
+  schedule = playback.schedule
+  var marks = ""
+  for at in 0..schedule.packets.ceil_div(packets_per_mark) {
+    first = at * packets_per_mark
+    end = min(first + packets_per_mark, schedule.packets)
+    marks.add(mark(fewest_played(room, playback, first, end), schedule.stripes))
+  }
+
+  marks
 }
 
 fn note(room: Classroom) -> Text {

@@ -1,0 +1,115 @@
+// The numbers that the report gives for one classroom. Only the packets that it attended count for
+// it or against it.
+import ./plan { Classroom }
+import ./playback { Fate, Playback }
+import ./schedule { PacketNumber, Schedule, Stripe }
+
+pub data Tally {
+  in_time: List<Int>,  // how many stripes were played, for each packet number that it attended
+  late: Int,
+  missing: Int,
+  gaps: List<Stripe>,  // the stripes that have a late or missing packet
+}
+
+// How many stripes' packets with this number met this fate.
+pub spec fn stripes_with(fate: Fate, playback: Playback, number: Int) -> Int {
+  playback.fates.count(stripe => stripe.get(number) == fate)
+}
+
+pub fn Tally.of(room: Classroom, playback: Playback) -> Tally {
+  spec numbers = attended(room, playback.schedule, 0, playback.schedule.packets)
+  claim result.in_time.size == numbers.size and every at, number in numbers {
+    result.in_time[at] == stripes_with(:played, playback, number)
+  }
+
+  claim result.late == numbers.sum(number => stripes_with(:late, playback, number))
+  claim result.missing == numbers.sum(number => stripes_with(:missing, playback, number))
+  claim every stripe, fates in playback.fates {
+    result.gaps.has(stripe) == any number in numbers { fates[number] != :played }
+  }
+
+  // Each packet counts exactly once, so none that's late can also count as played.
+  claim result.in_time.sum() + result.late + result.missing
+    == playback.schedule.stripes * result.in_time.size
+
+  watched = attended(room, playback.schedule, 0, playback.schedule.packets)
+  proof each_has_one_fate(playback, watched)
+  stripes = List.filled_by(playback.fates.size, stripe => Stripe(stripe))
+  Tally {
+    in_time: watched.map(number => playback.stripes_played(number)),
+    late: watched.sum(number => playback.fates.count(stripe => stripe[number] == :late)),
+    missing: watched.sum(number => playback.fates.count(stripe => stripe[number] == :missing)),
+    gaps: stripes.filter(
+      stripe => watched.any(number => playback.fates[stripe][number] != :played)
+    ),
+  }
+}
+
+// The fewest stripes that were played for any packet number from `first` up to `end`, or none if
+// the classroom attended none of those.
+pub fn fewest_played(
+  room: Classroom,
+  playback: Playback,
+  first: PacketNumber,
+  end: PacketNumber,
+) -> Int? {
+  require first <= end <= playback.schedule.packets
+  claim every number in first..end {
+    if room.attends(playback.schedule, number) {
+      result is some(fewest) and fewest <= stripes_with(:played, playback, number)
+    }
+  }
+
+  claim if result is some(fewest) {
+    any number in first..end {
+      room.attends(playback.schedule, number) and fewest == stripes_with(:played, playback, number)
+    }
+  }
+
+  watched = attended(room, playback.schedule, first, end)
+  in_time = watched.map(number => playback.stripes_played(number))
+  prove every number in first..end {
+    if room.attends(playback.schedule, number) { watched.has(number) }
+  }
+
+  prove every at, number in watched { in_time[at] == stripes_with(:played, playback, number) }
+  in_time.min()
+}
+
+fn attended(
+  room: Classroom,
+  schedule: Schedule,
+  first: PacketNumber,
+  end: PacketNumber,
+) -> List<PacketNumber> {
+  require first <= end
+  claim result == range_list(first, end).filter(number => room.attends(schedule, number))
+  claim every number in first..end { result.has(number) == room.attends(schedule, number) } by {
+    prove range_list(first, end)[number - first] == number
+  }
+
+  List
+    .filled_by(end - first, at => PacketNumber(first + at))
+    .filter(number => room.attends(schedule, number))
+}
+
+proof fn each_has_one_fate(playback: Playback, numbers: [PacketNumber]) {
+  require every number in numbers { number < playback.schedule.packets }
+  claim numbers.sum(number => stripes_with(:played, playback, number))
+      + numbers.sum(number => stripes_with(:late, playback, number))
+      + numbers.sum(number => stripes_with(:missing, playback, number))
+    == playback.schedule.stripes * numbers.size
+
+  if numbers.last() is some(last) {
+    each_has_one_fate(playback, numbers[..numbers.size - 1])
+    three_fates(playback.fates, last)
+  }
+}
+
+proof fn three_fates(fates: [List<Fate>], number: PacketNumber) {
+  require every stripe in fates { number < stripe.size }
+  claim fates.count(stripe => stripe.get(number) == Fate.played)
+      + fates.count(stripe => stripe.get(number) == Fate.late)
+      + fates.count(stripe => stripe.get(number) == Fate.missing)
+    == fates.size
+}
