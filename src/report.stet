@@ -45,6 +45,13 @@ fn list(numbers: [Size]) -> Text {
 }
 
 fn reception(ended: Simulation) -> Text {
+  // Below its heading, the table has each center's row, and nothing else.
+  spec per_mark = max(ended.plan.schedule.packets.ceil_div(timeline_width), 1)
+  claim before unicode.format_table(table_rows, _) {
+    table_rows.size == ended.centers.size + 1
+      and every id in 1..table_rows.size { table_rows[id] == reception_row(ended, id, per_mark) }
+  }
+
   schedule = ended.plan.schedule
   packets_per_mark = max(schedule.packets.ceil_div(timeline_width), 1)
   var rows: List<List<Text>> = [
@@ -64,6 +71,16 @@ fn reception(ended: Simulation) -> Text {
 }
 
 fn reception_row(ended: Simulation, id: NodeId, packets_per_mark: Size) -> List<Text> {
+  // The cells under fewest, average, late, missing and timeline are from this center's own marks.
+  spec planned = ended.plan.classrooms[id - 1]
+  spec marks = ended.centers[id - 1].playback
+  spec counted = Tally.of(planned, marks)
+  claim result.size == 9 and result[0] == "{id}" and result[1] == "{planned.stripe + 1}"
+  claim result[2] == if counted.in_time.min() is some(fewest) { "{fewest}" } else { "-" }
+  claim result[3] == average(counted.in_time)
+  claim result[4] == "{counted.late}" and result[5] == "{counted.missing}"
+  claim result[7] == timeline(planned, marks, packets_per_mark)
+
   room = ended.plan.classrooms[id - 1]
   playback = ended.center(id).playback
   tally = Tally.of(room, playback)
@@ -81,6 +98,15 @@ fn reception_row(ended: Simulation, id: NodeId, packets_per_mark: Size) -> List<
 }
 
 fn timeline(room: Classroom, playback: Playback, packets_per_mark: Size) -> Text {
+  require packets_per_mark > 0
+  spec packets = playback.schedule.packets
+  claim result.size == packets.ceil_div(packets_per_mark)
+  claim every at in 0..result.size {
+    first = at * packets_per_mark
+    fewest = fewest_played(room, playback, first, min(first + packets_per_mark, packets))
+    shows(result[at], fewest, playback.schedule.stripes)
+  }
+
   schedule = playback.schedule
   var marks = ""
   for at in 0..schedule.packets.ceil_div(packets_per_mark) {
@@ -107,12 +133,33 @@ fn note(room: Classroom) -> Text {
 
 // This rounds down, so that a classroom with any gap never shows full marks.
 fn average(counts: [Int]) -> Text {
+  claim if counts.is_empty() {
+    result == "-"
+  } else if counts.sum() >= 0 {
+    whole = counts.sum() / counts.size
+    hundredths = counts.sum() % counts.size * 100 / counts.size
+    result == "{whole}.{hundredths.zero_pad(2)}"
+  }
+
   if counts.is_empty() { return "-" }
   hundredths = counts.sum() * 100 / counts.size
   "{hundredths / 100}.{(hundredths % 100).zero_pad(2)}"
 }
 
+// Whether a symbol says this many stripes, by the key that's printed under the table.
+spec fn shows(symbol: u8, fewest: Int?, stripes: Size) -> Bool {
+  count = fewest else return symbol == '.'
+  match symbol {
+    '=' => count == stripes
+    '+' => count > 9 and count != stripes
+    '0'..='9' => count == symbol - '0' and count != stripes
+    else => false
+  }
+}
+
 fn mark(fewest: Int?, stripes: Size) -> Text {
+  claim if (fewest else 0) >= 0 { result.size == 1 and shows(result[0], fewest, stripes) }
+
   match fewest {
     none => "."
     some(count) if count == stripes => "="
