@@ -1,3 +1,4 @@
+import ./lectures { School, Storm, stormy_plan }
 import ./network { Conditions }
 import ./plan { Plan, enroll }
 import ./schedule { Schedule }
@@ -50,4 +51,127 @@ test "the report shows each tree, who's left out, and what was late or missing" 
     = is all of them, + is more than 9, and . is away.
 
     """
+}
+
+// When the first copy of each packet reached each center.
+type Arrivals = Map<(NodeId, Stripe, Int), Duration>
+
+// The words of a center's row, up to its note. This is worked out from the traffic and the rules in
+// NOTES.md, and uses none of the report's code.
+fn expected_row(plan: Plan, id: NodeId, arrivals: Arrivals) -> Text {
+  room = plan.classrooms[id - 1]
+  stripes = plan.schedule.stripes
+  per_mark = (plan.schedule.packets + 29) / 30
+  var worst = List.filled((plan.schedule.packets + per_mark - 1) / per_mark, stripes + 1)
+  var attended = 0, played = 0, late = 0, missing = 0, gaps = Set<Int>()
+  for number in 0..plan.schedule.packets {
+    due = 100ms * number + plan.schedule.playback_delay
+    if (room.late_arrival else 0s) > 100ms * number or (room.departure?.at else 1h) <= due {
+      continue
+    }
+
+    var in_time = 0
+    for stripe in 0..stripes {
+      at = arrivals.get((id, stripe, number))
+      if (at else 1h) <= due {
+        in_time += 1
+        continue
+      }
+
+      if at is none { missing += 1 } else { late += 1 }
+      gaps.add(stripe + 1)
+    }
+
+    attended += 1
+    played += in_time
+    worst[number / per_mark] = min(worst[number / per_mark], in_time)
+  }
+
+  counts = if attended == 0 {
+    "- -"
+  } else {
+    "{worst.min() else 0} {played / attended}.{played * 10 / attended % 10}{played * 100 / attended % 10}"
+  }
+
+  gap_list = if gaps.is_empty() { "-" } else { gaps.keys().sorted().map(gap => "{gap}").join(" ") }
+  marks =
+    worst.map(n => if n > stripes { "." } else if n == stripes { "=" } else { "{n}" }).join("")
+  "{id} {room.stripe + 1} {counts} {late} {missing} {gap_list} {marks}"
+}
+
+test "in a storm, each printed row agrees with the traffic" (school: School, storm: Storm) {
+  var plan = stormy_plan(school, storm)
+  plan.schedule.packets = each(30, 31, 70)  // A mark is one packet, two or three.
+  var arrivals = Arrivals()
+  ended = simulation.run_watched(plan, delivery => {
+    if delivery.envelope.message is :down(:packet(number)) {
+      _ = arrivals.get_or_insert(
+        (delivery.envelope.to, delivery.envelope.stripe, number),
+        delivery.at,
+      )
+    }
+  })
+
+  report = describe(ended)
+  rows = report.lines().map(line => line.words().list().join(" ") + " ")
+  heading = rows.find_where(row => row.starts_with("center relays")) else panic("no table")
+  for id in 1..=plan.classrooms.size {
+    expect rows[heading + id].starts_with(expected_row(plan, id, arrivals) + " ")
+  }
+}
+
+test "a timeline mark shows the worst of its packets" {
+  // The center misses the first packet while it finds a parent, and a mark covers two.
+  plan = Plan {
+    ..short_of_places(),
+    schedule: Schedule { stripes: 1, packets: 31, playback_delay: 1s },
+    classrooms: enroll([0], 1),
+    lead_in: 0s,
+  }
+
+  report = describe(simulation.run(plan))
+  expect report.contains("0     0.96     0        1  1        0===============\n")
+  expect report.contains("Each timeline mark is 200ms")
+}
+
+// The lines for a node and its branch, by the links that are in the nodes themselves.
+fn expected_branch(
+  ended: Simulation,
+  stripe: Stripe,
+  id: NodeId,
+  indent: Str,
+  edit reached: Set<NodeId>,
+) -> Text {
+  relay = if id == 0 { ended.institute.relays[stripe] } else { ended.centers[id - 1].relay }
+  var children = List<NodeId>()
+  for at, center in ended.centers {
+    is_agreed =
+      center.uplinks[stripe].parent() == id and relay.children.any(child => child.id == at + 1)
+    if is_agreed and ended.plan.classrooms[at].departure is none { children.push(at + 1) }
+  }
+
+  if id != 0 and children.is_empty() { return "" }
+  name = if id == 0 { "institute" } else { "{id}" }
+  var lines = "{indent}{name} ({children.size}/{relay.capacity}) -> {list(children)}\n"
+  for child in children {
+    reached.add(child)
+    lines.add(expected_branch(ended, stripe, child, "{indent}  ", edit reached))
+  }
+
+  lines
+}
+
+test "in a storm, each printed tree agrees with the nodes" (school: School, storm: Storm) {
+  ended = simulation.run(stormy_plan(school, storm))
+  staying = List
+    .filled_by(ended.centers.size, at => NodeId(at + 1))
+    .filter(id => ended.plan.classrooms[id - 1].departure is none)
+  for stripe in 0..school.stripes {
+    var reached = Set<NodeId>()
+    lines = expected_branch(ended, stripe, 0, "  ", edit reached)
+    others = staying.filter(id => not reached.has(id))
+    left_out = if others.is_empty() { "" } else { "  not connected: {list(others)}\n" }
+    expect tree(ended, stripe)
+      == "Stripe {stripe + 1} reaches {reached.size} of {staying.size}\n{lines}{left_out}"
+  }
 }

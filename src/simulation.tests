@@ -1,26 +1,9 @@
+import ./lectures { Capacities, School, Storm, calm_plan, stormy_plan }
 import ./network { Conditions }
 import ./plan { Departure, Manner, enroll }
 import ./playback { Fate }
 import ./protocol { Envelope }
 import ./schedule { Schedule }
-
-type Stripes = Int where 1 <= it <= 4
-type Feeds = Int where 1 <= it <= 3
-type Capacity = Int where 0 <= it <= 6
-type Capacities = List<Capacity> where 1 <= it.size <= 16
-data School { stripes: Stripes, feeds: Feeds, capacities: Capacities, seed: u64 }
-
-// A lecture on a network that loses nothing, with time for the trees to form before it starts.
-fn calm_plan(school: School, seconds: Size) -> Plan {
-  Plan {
-    schedule: Schedule { stripes: school.stripes, packets: seconds * 10, playback_delay: 1s },
-    feeds: school.feeds,
-    classrooms: enroll(school.capacities.map(capacity => Size(capacity)), school.stripes),
-    lead_in: 6s,
-    conditions: Conditions { min_latency: 5ms, max_latency: 50ms, loss: 0.0 },
-    seed: school.seed,
-  }
-}
 
 // How many centers a tree could hold at the end, if every place were used.
 fn could_connect(plan: Plan, stripe: Stripe) -> Int {
@@ -216,32 +199,6 @@ test "a strong latecomer displaces a weak relay, which then hangs under it" (see
   expect ended.children(1, 0) == [2, 3]
   expect ended.center(4).playback.fates[0][..10] == List.filled(10, Fate.missing)
   for center in ended.centers { expect center.playback.fates[0][19] == :played }
-}
-
-type Loss = Int where 0 <= it <= 60
-type Mishap = arrives_late | departs(Manner)
-data Storm { loss: Loss, latency: u8, delay: u8, mishaps: List<(u8, u8, Mishap)> }
-
-// The trees are still forming as the lecture starts, on a slow network that loses messages.
-fn stormy_plan(school: School, storm: Storm) -> Plan {
-  var plan = calm_plan(school, 4)
-  plan.lead_in = 0s
-  plan.schedule.playback_delay = 2ms * Int(storm.delay)
-  plan.conditions = Conditions {
-    min_latency: 1ms,
-    max_latency: 1ms + 2ms * Int(storm.latency),
-    loss: F64(storm.loss),
-  }
-
-  for (pick, when, mishap) in storm.mishaps {
-    edit room = plan.classrooms[Int(pick) % school.capacities.size]
-    match mishap {
-      :arrives_late => room.late_arrival = 15ms * Int(when)
-      :departs(manner) => room.departure = Departure { at: 15ms * Int(when), manner }
-    }
-  }
-
-  plan
 }
 
 // This looks only at the messages, and works out for itself what should have been played.
