@@ -8,6 +8,13 @@ import ./report
 import ./simulation
 
 fn main() -> u8 {
+  // The report is about a run of the plan that the options stand for.
+  claim before simulation.run(played) {
+    last Options.plan returned planned and identical(played, planned)
+  }
+
+  claim before report.describe(ended) { last simulation.run returned ran and identical(ended, ran) }
+
   chosen = cli.read<Options>("lecture") catch e { return cli.report(e) }
   plan = chosen.plan() catch e { return cli.report(cli.invalid("lecture", e.message)) }
   text = report.describe(simulation.run(plan))

@@ -85,3 +85,10 @@ test "a latecomer is judged from when it arrives" with scenarios {
       .contains("-     0        0  -        ..........  arrived at 400ms, left at 500ms\n")
   })
 }
+
+test "the help gives the defaults" with scenarios {
+  with_tool(() => {
+    help = run_command("--help")
+    expect help.exit_code == 0 and help.stdout.contains("the list repeats (6,4,3 by default)\n")
+  })
+}

@@ -55,6 +55,27 @@ pub Capacities is FromText {
 }
 
 pub fn Options.plan(self) -> Plan {
+  // The limits and the deadlines are the ones that were asked for.
+  claim if succeeds {
+    result.classrooms.size == @centers and every at, room in result.classrooms {
+      room.capacity == @capacity.pattern[at % @capacity.pattern.size] and room.stripe < @stripes
+    }
+  }
+
+  claim if succeeds {
+    result.feeds == @feeds
+      and result.schedule.stripes == @stripes
+      and result.schedule.playback_delay == @delay
+  }
+
+  // The length is rounded up to a whole packet.
+  claim if succeeds {
+    0 <= result.schedule.packets * 100_000 - @length.micros() < 100_000
+  }
+
+  // Only a center's coming or going can be refused.
+  claim if @arrive.is_empty() and @crash.is_empty() and @leave.is_empty() { succeeds }
+
   pattern = @capacity.pattern
   capacities = List.filled_by(@centers, at => Size(pattern[at % pattern.size]))
   var classrooms = enroll(capacities, @stripes)

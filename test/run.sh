@@ -19,3 +19,11 @@ expect_lines 20 ' ={30}$'
 "$PROGRAM" --loss 5 --seed 8 > other
 cmp first second
 if cmp -s first other; then echo "another seed gave the same report"; exit 1; fi
+
+# A report that can't be written isn't taken for a success.
+if [ -w /dev/full ]; then
+  code=0
+  "$PROGRAM" > /dev/full 2> out || code=$?
+  [ "$code" = 3 ] || { echo "a full disk gave exit code $code"; exit 1; }
+  expect_lines 1 '^lecture: the report is incomplete: '
+fi
