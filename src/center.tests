@@ -52,6 +52,23 @@ test "a center that's cut off keeps its children, and tells them" {
   expect center.tick(timing, 200ms).has(down(7, 8, 1, :advert(4, [7])))
 }
 
+test "a center keeps a silent child up to the limit, and no longer" {
+  var center = relaying_center()
+  _ = center.tick(timing, 900ms)
+  expect center.relay.children.size == 1
+  _ = center.tick(timing, 901ms)
+  expect center.relay.children.is_empty()
+}
+
+test "a center waits one round trip for the node that it was referred to" {
+  var center = relaying_center()
+  expect center.receive(down(0, 7, 0, :turn_away(1, 5)), 100ms) == [up(7, 5, 0, :ask(2, 0))]
+  _ = center.tick(timing, 200ms)
+  expect center.uplinks[0].link is :asking(5, _)
+  _ = center.tick(timing, 201ms)
+  expect center.uplinks[0].link is :resting
+}
+
 test "a center that leaves tells its children and all its parents" {
   expect relaying_center().goodbyes()
     == [down(7, 8, 1, :turn_away(4, none)), up(7, 0, 0, :leave(1)), up(7, 0, 1, :leave(1))]

@@ -12,6 +12,7 @@ test "the institute feeds the strongest few in each stripe, while it hears from 
 
   timing = Timing { round_trip: 100ms }
   expect institute.tick(timing, 200ms).size == 3
-  expect institute.tick(timing, 1s).is_empty()
+  expect institute.tick(timing, 900ms).size == 3
+  expect institute.tick(timing, 901ms).is_empty()
   expect institute.fed().is_empty()
 }

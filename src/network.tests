@@ -21,6 +21,11 @@ test "each message arrives once, within the latency, and may overtake others" (s
   expect recipients.sorted() == List.filled_by(1000, to => to)
 }
 
+test "the latencies cover the whole range" {
+  times = deliveries(0.0, 1).map(delivery => delivery.at)
+  expect times[0] < 1011ms and times[999] > 1059ms
+}
+
 test "messages are lost at about the given rate" {
   expect 750 <= deliveries(20.0, 1).size <= 850
   expect deliveries(100.0, 1).is_empty()

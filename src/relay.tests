@@ -73,6 +73,13 @@ test "a silent child loses its place" {
   expect relay.child_ids() == [11]
 }
 
+test "a new request keeps a child's place, but a report on an old ticket doesn't" {
+  var relay = full_relay([0, 0])
+  _ = relay.receive(10, :ask(2, 0), rooted, 500ms)
+  expect relay.receive(11, :report(0, none), rooted, 500ms) == [down(11, :turn_away(0, none))]
+  expect relay.tick(rooted, timing, 901ms) == [down(10, :advert(2, rooted))]
+}
+
 test "a stronger seeker displaces the weakest child, which is sent to it" {
   var relay = full_relay([3, 1, 2])
   expect relay.hear(5, :ask(7, 3)) == [down(5, :advert(7, rooted)), down(11, :turn_away(1, 5))]

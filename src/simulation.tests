@@ -2,7 +2,7 @@ import ./lectures { Capacities, School, Storm, calm_plan, stormy_plan }
 import ./network { Conditions }
 import ./plan { Departure, Manner, enroll }
 import ./playback { Fate }
-import ./protocol { Envelope }
+import ./protocol { Message }
 import ./schedule { Schedule }
 
 // How many centers a tree could hold at the end, if every place were used.
@@ -80,6 +80,30 @@ test "a link that only the child believes in isn't in the tree" {
   ended = run(plan)
   expect ended.center(1).uplinks[0].parent() == institute_id
   expect ended.children(institute_id, 0).is_empty()
+}
+
+test "a center that crashes after the last packet is still out of the tree" {
+  var plan = one_packet_plan([0], 10ms)
+  plan.classrooms[0].departure = Departure { at: 99ms, manner: :crash }
+  expect run(plan).connected(0).is_empty()
+}
+
+test "each message of a tiny lecture arrives one latency after its cause" {
+  var plan = one_packet_plan([0], 30ms)
+  plan.schedule.packets = 4
+  plan.classrooms[0].departure = Departure { at: 250ms, manner: :leave }
+
+  var heard = List<(Duration, Message)>()
+  _ = run_watched(plan, delivery => heard.push((delivery.at, delivery.envelope.message)))
+  expect heard.sorted_by(((at, message)) => (at, "{message}")) == [
+    (30ms, :up(:ask(1, 0))),
+    (60ms, :down(:advert(1, [0]))),
+    (130ms, :down(:packet(1))),
+    (230ms, :down(:advert(1, [0]))),
+    (230ms, :down(:packet(2))),
+    (230ms, :up(:report(1, none))),
+    (280ms, :up(:leave(1))),
+  ]
 }
 
 test "one departure interrupts only the stripe that it relayed" (
@@ -216,6 +240,10 @@ test "in a storm, the traffic keeps the rules and agrees with what's played" (
     }
 
     if message is :down(:packet(number)) {
+      // A packet leaves the institute on schedule, and leaves a relay as soon as it gets there.
+      sent = if from == institute_id { 100ms * number } else { earliest[(from, stripe, number)] }
+      expect plan.conditions.min_latency <= delivery.at - sent <= plan.conditions.max_latency
+
       uploads.increment((from, stripe, number))
       _ = earliest.get_or_insert((to, stripe, number), delivery.at)
     }
