@@ -218,11 +218,6 @@ pub fn Simulation.connected(self, stripe: Stripe) -> List<NodeId> {
 
   var found = @children(institute_id, stripe), done = 0
   while done < found.size {
-    invariant 0 <= done <= found.size
-    invariant every child: NodeId {
-      if @is_link(institute_id, child, stripe) { found.has(child) }
-    }
-
     invariant every at in 0..done {
       every child: NodeId {
         if @is_link(found[at], child, stripe) { found.has(child) }

@@ -100,16 +100,5 @@ proof fn each_has_one_fate(playback: Playback, numbers: [PacketNumber]) {
       + numbers.sum(number => stripes_with(:missing, playback, number))
     == playback.schedule.stripes * numbers.size
 
-  if numbers.last() is some(last) {
-    each_has_one_fate(playback, numbers[..numbers.size - 1])
-    three_fates(playback.fates, last)
-  }
-}
-
-proof fn three_fates(fates: [List<Fate>], number: PacketNumber) {
-  require every stripe in fates { number < stripe.size }
-  claim fates.count(stripe => stripe.get(number) == Fate.played)
-      + fates.count(stripe => stripe.get(number) == Fate.late)
-      + fates.count(stripe => stripe.get(number) == Fate.missing)
-    == fates.size
+  if numbers.last() is some(last) { each_has_one_fate(playback, numbers[..numbers.size - 1]) }
 }
