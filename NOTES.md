@@ -24,5 +24,5 @@
 - The institute never fails. A center arrives at most once and departs at most once, in that order, before the lecture ends.
 - A classroom's numbers cover just the packets that it was present for, from sending to deadline. So its timeline ends `--delay` before it departs, and the time that a latecomer spends finding parents counts as missing.
 - The average is rounded down, so any gap shows.
-- A tree shows only the links that both ends agree on when the lecture ends. Centers that have departed aren't counted in it.
+- A tree shows only the links that both ends agree on when the lecture ends. A message that arrives exactly then still counts, and after that only packets are delivered. Centers that have departed aren't counted in it.
 - Counts and capacities on the command line have to fit in 32 bits. The exit code is 2 for a wrong option, and 3 if the report can't be written.

@@ -52,18 +52,34 @@ A node knows only what its neighbors tell it.
 Those rules are in src/relay.stet (a parent's side), src/uplink.stet (a child's side), src/center.stet and src/institute.stet. src/simulation.stet runs them over src/network.stet.
 
 ## What's proved
-For any messages, in any order:
+The proofs are about calls that return. None says that a run ends, or that it has enough memory.
+
+Of one node, for any messages in any order:
 - No center has more children than its capacity, and the institute never has more than its feeds in a stripe.
 - A center acts as a parent only in its assigned stripe. It sends the first copy of each of those packets to each child, and uploads no other packet.
-- A center never takes or keeps a parent on an advert whose ancestry includes the center. A loop can still form on stale ancestry, and that it's then broken is only tested.
-- A center marks a packet as played exactly when its first copy arrives by the deadline. Adding those up for the report is only tested.
+- A center advertises the ancestry that it last accepted from its parent, with itself added, or just itself if it has no parent. The institute advertises just itself.
+- A center never takes or keeps a parent on an advert whose ancestry includes the center. It takes no new child that's in its own ancestry, and none while that ancestry doesn't start at the institute. A loop can still form on stale ancestry, and that it's then broken is only tested.
+- A relay gives any other seeker a place if one is free, or if a child is weaker. A seeker displaces a child only if it's stronger and no place is free.
+- A center marks a packet as played exactly when its first copy arrives by the deadline.
 - A message about one stripe doesn't change a center's links in another, or make it send anything in another.
-- A seeker displaces a child only if it's stronger and no place is free.
+- At a beat, a neighbor is dropped exactly if it was last heard more than 800ms and a round trip ago. Noting when it was heard, and giving each node the time and the round trip for `--max-latency`, are only tested.
+
+Of a whole run:
+- The plan has the capacities, feeds, stripe count, delay and length that the options give. Each node has its capacity, stripe and deadlines from that plan, from start to end.
+- Nothing that's put on the network has a center acting as a parent outside its planned stripe, or a packet in more copies than its sender's planned capacity.
+- A center is given only messages that are addressed to it, each with the time at which the network delivered it. That the network's times are right is only tested.
+
+Of the report:
+- `fewest`, `average` and each timeline mark count just the packets that the center marked as played, and `late` and `missing` count just those. Each packet that a classroom attended is counted exactly once, so a late one is never also played. This stops at the text of each cell, so the headings, the layout, and the cells for `gaps in` and `note` are only tested.
+- The links that the trees are drawn from are exactly those that both ends agree on, between nodes that remain, and they keep to the planned capacities and stripes. Who remains, and the drawing itself with its counts, are only tested.
 
 ## What's only tested
-- On a network that loses nothing, one departure costs the others no packet outside the stripe that it relayed.
-- On such a network, each tree comes to hold as many centers as it has places for, even after many departures.
-- With up to 60% loss, and centers coming and going, the delivered traffic keeps to the capacities and stripes, and agrees with what's marked as played.
-- The simulated network, how stripes are assigned, the options and the report.
+- On a network that loses nothing, with latencies of up to 2s, one departure costs the others no packet outside the stripe that it relayed.
+- On such a network, each tree comes to hold as many centers as it has places for. On a fast one, that's tested after many departures too.
+- With up to 60% loss, and centers coming and going, the printed rows agree with a plain model that sees only the traffic, and the printed trees agree with the nodes' own links.
+- The simulated network, when each message is sent, how stripes are assigned, reading the options, arrivals and departures, and the exit codes.
+
+## What's checked as it runs
+A run stops with a panic if a node is given a stripe or a packet number that the lecture doesn't have, or the institute is sent a message that's meant for a child. Only a bug could cause those, and that none does is only tested.
 
 NOTES.md has the choices that were made where the spec is silent.
