@@ -59,10 +59,10 @@ Of one node, for any messages in any order:
 - A center acts as a parent only in its assigned stripe. It sends the first copy of each of those packets to each child, and uploads no other packet.
 - A center advertises the ancestry that it last accepted from its parent, with itself added, or just itself if it has no parent. The institute advertises just itself.
 - A center never takes or keeps a parent on an advert whose ancestry includes the center. It takes no new child that's in its own ancestry, and none while that ancestry doesn't start at the institute. A loop can still form on stale ancestry, and that it's then broken is only tested.
-- A relay gives any other seeker a place if one is free, or if a child is weaker. A seeker displaces a child only if it's stronger and no place is free.
+- A relay gives any other seeker a place if one is free, or if a child is weaker. A seeker displaces a child only if it's stronger and no place is free. That a node hands each request to its relay is only tested.
 - A center marks a packet as played exactly when its first copy arrives by the deadline.
 - A message about one stripe doesn't change a center's links in another, or make it send anything in another.
-- At a beat, a neighbor is dropped exactly if it was last heard more than 800ms and a round trip ago. Noting when it was heard, and giving each node the time and the round trip for `--max-latency`, are only tested.
+- At a beat, a neighbor is dropped exactly if it was last heard more than 800ms and a round trip ago. Noting when it was heard, and running that check on every link with the right time and round trip, are only tested.
 
 Of a whole run:
 - The plan has the capacities, feeds, stripe count, delay and length that the options give. Each node has its capacity, stripe and deadlines from that plan, from start to end.
