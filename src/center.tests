@@ -60,6 +60,25 @@ test "a center keeps a silent child up to the limit, and no longer" {
   expect center.relay.children.is_empty()
 }
 
+test "a center keeps a parent whose packets arrive, even if its adverts are lost" {
+  var center = relaying_center()
+  stripe = each(0, 1)
+  _ = center.receive(down(0, 7, stripe, :packet(8)), 850ms)
+  _ = center.tick(timing, 1750ms)
+  expect center.uplinks[stripe].parent() == institute_id
+  expect center.uplinks[1 - stripe].parent() is none
+
+  _ = center.tick(timing, 1751ms)
+  expect center.uplinks[stripe].parent() is none
+}
+
+test "a packet from another node doesn't keep a silent parent" {
+  var center = relaying_center()
+  _ = center.receive(down(5, 7, 1, :packet(8)), 850ms)
+  _ = center.tick(timing, 901ms)
+  expect center.uplinks[1].parent() is none
+}
+
 test "a center waits one round trip for the node that it was referred to" {
   var center = relaying_center()
   expect center.receive(down(0, 7, 0, :turn_away(1, 5)), 100ms) == [up(7, 5, 0, :ask(2, 0))]
