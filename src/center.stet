@@ -103,9 +103,36 @@ pub fn Center.receive(edit self, envelope: Envelope, now: Duration) -> List<Enve
         and before.is_current(envelope.from, ticket)
         and not ancestry.has(@relay.id) {
       link is :attached(parent) and parent.id == envelope.from and parent.ancestry == ancestry
-    } else {
-      link is not :attached(_) or link == before.link
+    } else if link is :attached(parent) {
+      before.link is :attached(was) and parent.id == was.id and parent.ancestry == was.ancestry
     }
+  }
+
+  // A message only costs it its parent if that parent turns it away or advertises a loop.
+  claim {
+    before = (old @uplinks)[envelope.stripe]
+    is_dismissal = match envelope.message {
+      :down(:turn_away(ticket, _)) => before.is_current(envelope.from, ticket)
+      :down(:advert(ticket, ancestry)) =>
+        before.is_current(envelope.from, ticket) and ancestry.has(@relay.id)
+      else => false
+    }
+
+    if before.link is :attached(was) and not is_dismissal {
+      @uplinks[envelope.stripe].parent() == was.id
+    }
+  }
+
+  // Each packet or advert from its parent breaks that parent's silence, and nothing else does.
+  claim if @uplinks[envelope.stripe].link is :attached(parent) {
+    before = (old @uplinks)[envelope.stripe]
+    is_heard = match envelope.message {
+      :down(:packet(_)) => envelope.from == parent.id
+      :down(:advert(ticket, _)) => before.is_current(envelope.from, ticket)
+      else => false
+    }
+
+    if is_heard { parent.heard_at == now } else { before.link == :attached(parent) }
   }
 
   // It takes no new child while it's cut off, and never one of its own ancestors.
@@ -151,6 +178,15 @@ pub fn Center.tick(edit self, timing: Timing, now: Duration) -> List<Envelope> {
   // Time passing can cost a center a parent, but can't give it one or change an ancestry.
   claim @uplinks.size == old @uplinks.size and every stripe, uplink in @uplinks {
     uplink.link is not :attached(_) or uplink.link == (old @uplinks)[stripe].link
+  }
+
+  // It keeps each neighbor until that one has been silent for too long, and no longer.
+  spec limit = 800ms + timing.round_trip
+  claim @relay.children == (old @relay.children).filter(child => now - child.heard_at <= limit)
+  claim every stripe, before in old @uplinks {
+    if before.link is :attached(parent) {
+      (@uplinks[stripe].link is :attached(_)) == (now - parent.heard_at <= limit)
+    }
   }
 
   var sent = @relay.tick(@uplinks[@relay.stripe].ancestry(), timing, now)

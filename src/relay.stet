@@ -64,6 +64,17 @@ pub fn Relay.receive(
     }
   }
 
+  // Asking for its place or reporting on it breaks a child's silence, and nothing else does.
+  claim every child in @children {
+    is_heard = child.id == from and match message {
+      :ask(ticket, _) => may_join and ticket == child.ticket
+      :report(ticket, _) => ticket == child.ticket
+      :leave(_) => false
+    }
+
+    if is_heard { child.heard_at == now } else { (old @children).has(child) }
+  }
+
   match message {
     :ask(ticket, strength) => {
       // Until it reports, a relay is taken to have a free place.
