@@ -19,7 +19,7 @@
 - Lost packets aren't sent again. A late packet is still passed on, so it shows as late further down too.
 - Stripes are assigned before the start, strongest center first, each to the stripe with the least capacity so far. They aren't reassigned, so a stripe that loses too many relays stays short of places.
 - Capacity counts children. Control messages don't use any, and they're delayed and lost as packets are.
-- A neighbor is taken for gone after 800ms of silence plus twice `--max-latency`, which is all that a node knows of the network.
+- A neighbor is taken for gone after 800ms of silence plus twice `--max-latency`, which is all that a node knows of the network. Each tree is timed separately, and a parent whose packets arrive isn't silent.
 - A relay that's cut off from the institute takes no new children until it's back.
 - The institute never fails. A center arrives at most once and departs at most once, in that order, before the lecture ends.
 - A classroom's numbers cover just the packets that it was present for, from sending to deadline. So its timeline ends `--delay` before it departs, and the time that a latecomer spends finding parents counts as missing.

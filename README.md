@@ -28,13 +28,13 @@ In the last of those, center 1 was relaying stripe 1 to centers 2 and 8:
 
     center  relays  fewest  average  late  missing  gaps in  timeline                   note
          1       1       2     2.00     0        0  -        ========.................  crashed at 4s
-         2       2       1     1.91     0        9  1        ==========111============
+         2       2       1     1.89     0       11  1        ==========111============
          3       1       2     2.00     0        0  -        =========================
          4       2       2     2.00     0        0  -        =========================
          5       1       2     2.00     0        0  -        =========================
          6       2       2     2.00     0        0  -        =========================
          7       1       2     2.00     0        0  -        =========================
-         8       2       1     1.91     0        9  1        ==========111============
+         8       2       1     1.90     0       10  1        ==========111============
 
     Each timeline mark is 400ms, and shows the fewest stripes in time.
     = is all of them, + is more than 9, and . is away.
@@ -62,7 +62,8 @@ Of one node, for any messages in any order:
 - A relay gives any other seeker a place if one is free, or if a child is weaker. A seeker displaces a child only if it's stronger and no place is free. That a node hands each request to its relay is only tested.
 - A center marks a packet as played exactly when its first copy arrives by the deadline.
 - A message about one stripe doesn't change a center's links in another, or make it send anything in another.
-- At a beat, a neighbor is dropped exactly if it was last heard more than 800ms and a round trip ago. Noting when it was heard, and running that check on every link with the right time and round trip, are only tested.
+- At a beat, a center drops a neighbor exactly if it was last heard more than 800ms and a round trip ago. A parent is heard by its packets and adverts, and a child by its requests and reports. That the institute runs the same check, and that each beat comes with the right time and round trip, are only tested.
+- Apart from such a silence, a center loses its parent only if that parent turns it away or advertises a loop.
 
 Of a whole run:
 - The plan has the capacities, feeds, stripe count, delay and length that the options give. Each node has its capacity, stripe and deadlines from that plan, from start to end.

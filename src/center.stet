@@ -161,6 +161,7 @@ pub fn Center.receive(edit self, envelope: Envelope, now: Duration) -> List<Enve
     :down(:turn_away(ticket, instead)) =>
       @uplinks[stripe].hear_turn_away(from, ticket, instead, now)
     :down(:packet(number)) => {
+      @uplinks[stripe].hear_packet(from, now)
       is_first_copy = @playback.receive(stripe, number, now)
       if is_first_copy and stripe == @relay.stripe { @relay.forward(number) } else { [] }
     }

@@ -69,6 +69,11 @@ pub fn Uplink.hear_advert(
   []
 }
 
+// A packet shows that the parent is still there, even if its adverts are being lost.
+pub fn Uplink.hear_packet(edit self, from: NodeId, now: Duration) {
+  if edit @link is :attached(parent) and parent.id == from { parent.heard_at = now }
+}
+
 pub fn Uplink.hear_turn_away(
   edit self,
   from: NodeId,
