@@ -59,10 +59,10 @@ Of one node, for any messages in any order:
 - A center acts as a parent only in its assigned stripe. It sends the first copy of each of those packets to each child, and uploads no other packet.
 - A center advertises the ancestry that it last accepted from its parent, with itself added, or just itself if it has no parent. The institute advertises just itself.
 - A center never takes or keeps a parent on an advert whose ancestry includes the center. It takes no new child that's in its own ancestry, and none while that ancestry doesn't start at the institute. A loop can still form on stale ancestry, and that it's then broken is only tested.
-- A relay gives any other seeker a place if one is free, or if a child is weaker. A seeker displaces a child only if it's stronger and no place is free. That a node hands each request to its relay is only tested.
-- A center marks a packet as played exactly when its first copy arrives by the deadline.
+- A relay gives any other seeker a place if one is free, or if a child is weaker. A seeker displaces a child only if it's stronger and no place is free. A node hands each request to its relay for that stripe, if it has one.
+- A center marks a packet as played exactly when its first copy arrives by the deadline. Any other packet that arrives is marked late, and a mark never changes.
 - A message about one stripe doesn't change a center's links in another, or make it send anything in another.
-- At a beat, a center drops a neighbor exactly if it was last heard more than 800ms and a round trip ago. A parent is heard by its packets and adverts, and a child by its requests and reports. That the institute runs the same check, and that each beat comes with the right time and round trip, are only tested.
+- At a beat, a node drops a neighbor exactly if it was last heard more than 800ms and a round trip ago. A parent is heard by its packets and adverts, and a child by its requests and reports. That each beat comes with the right time and round trip is only tested.
 - Apart from such a silence, a center loses its parent only if that parent turns it away or advertises a loop.
 
 Of a whole run:

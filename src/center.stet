@@ -141,6 +141,11 @@ pub fn Center.receive(edit self, envelope: Envelope, now: Duration) -> List<Enve
     (old @relay).feeds(child.id) or (line[0] == institute_id and not line.has(child.id))
   }
 
+  // Its relay answers each request in the assigned stripe.
+  claim if envelope.stripe == @relay.stripe and envelope.message is :up(request) {
+    Relay.receive(_, envelope.from, request, line_down_to(self), now) returned result
+  }
+
   // Nothing counts as played except a packet that was here by its deadline, and each of those does.
   claim @playback.schedule == old @playback.schedule
   claim every stripe, fates in @playback.fates {
@@ -149,6 +154,15 @@ pub fn Center.receive(edit self, envelope: Envelope, now: Duration) -> List<Enve
       is_this_packet = stripe == envelope.stripe and envelope.message == :down(:packet(number))
       is_in_time = was == :missing and is_this_packet and now <= @playback.schedule.deadline(number)
       (fate == :played) == (was == :played or is_in_time)
+    }
+  }
+
+  // Every packet that comes is marked, late or not, and a mark is for good.
+  claim every stripe, fates in @playback.fates {
+    every number, fate in fates {
+      was = (old @playback.fates)[stripe][number]
+      is_this_packet = stripe == envelope.stripe and envelope.message == :down(:packet(number))
+      if was == :missing and is_this_packet { fate != :missing } else { fate == was }
     }
   }
 

@@ -37,6 +37,12 @@ test "a center takes no child in another stripe" {
   expect center.relay.children.size == 1
 }
 
+test "a center stops feeding a child that says goodbye" {
+  var center = relaying_center()
+  expect center.receive(up(8, 7, 1, :leave(4)), 0s).is_empty()
+  expect center.receive(down(0, 7, 1, :packet(0)), 10ms).is_empty()
+}
+
 test "a center reports an opening only in its own stripe" {
   var center = relaying_center()
   expect center.tick(timing, 200ms) == [

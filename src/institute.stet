@@ -27,6 +27,12 @@ pub fn Institute.receive(edit self, envelope: Envelope, now: Duration) -> List<E
     sent.from == institute_id and sent.message is not :down(:packet(_))
   }
 
+  // The relay for that stripe answers each request.
+  claim every sent in result { sent.stripe == envelope.stripe }
+  claim if envelope.message is :up(asked) {
+    Relay.receive(_, envelope.from, asked, _, now) returned result
+  }
+
   :up(request) = envelope.message else panic("the institute is nobody's child")
   @relays[envelope.stripe].receive(envelope.from, request, [institute_id], now)
 }
@@ -36,6 +42,12 @@ pub fn Institute.tick(edit self, timing: Timing, now: Duration) -> List<Envelope
   claim advertises_only([institute_id], result)
   claim every sent in result {
     sent.from == institute_id and sent.message is not :down(:packet(_))
+  }
+
+  // It keeps each child until that one has been silent for too long, and no longer.
+  claim every stripe, before in old @relays {
+    @relays[stripe].children
+      == before.children.filter(child => now - child.heard_at <= 800ms + timing.round_trip)
   }
 
   var sent = List<Envelope>()
