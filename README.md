@@ -41,7 +41,7 @@ In the last of those, center 1 was relaying stripe 1 to centers 2 and 8:
 
 `fewest` and `average` count stripes, `late` and `missing` count packets, and `gaps in` lists the stripes that those packets were in.
 
-Time and memory grow with centers × stripes × length. 10,000 centers for two minutes take about a minute and 70 MB.
+Time and memory grow with centers × stripes × length. 10,000 centers for two minutes take about a minute and 70 MB. A node with thousands of children, or a chain of thousands of relays, makes a run several times slower.
 
 ## How the trees form
 A node knows only what its neighbors tell it.
@@ -59,7 +59,7 @@ Of one node, for any messages in any order:
 - A center acts as a parent only in its assigned stripe. It sends the first copy of each of those packets to each child, and uploads no other packet.
 - A center advertises the ancestry that it last accepted from its parent, with itself added, or just itself if it has no parent. The institute advertises just itself.
 - A center never takes or keeps a parent on an advert whose ancestry includes the center. It takes no new child that's in its own ancestry, and none while that ancestry doesn't start at the institute. A loop can still form on stale ancestry, and that it's then broken is only tested.
-- A relay gives any other seeker a place if one is free, or if a child is weaker. A seeker displaces a child only if it's stronger and no place is free. A node hands each request to its relay for that stripe, if it has one.
+- In a stripe that it relays, a node gives any other seeker a place if one is free, or if a child is weaker. A seeker displaces a child only if it's stronger and no place is free. That the weakest child is the one to go, and that it's told where to try next, are only tested.
 - A center marks a packet as played exactly when its first copy arrives by the deadline. Any other packet that arrives is marked late, and a mark never changes.
 - A message about one stripe doesn't change a center's links in another, or make it send anything in another.
 - At a beat, a node drops a neighbor exactly if it was last heard more than 800ms and a round trip ago. A parent is heard by its packets and adverts, and a child by its requests and reports. That each beat comes with the right time and round trip is only tested.
@@ -67,7 +67,7 @@ Of one node, for any messages in any order:
 
 Of a whole run:
 - The plan has the capacities, feeds, stripe count, delay and length that the options give. Each node has its capacity, stripe and deadlines from that plan, from start to end.
-- Nothing that's put on the network has a center acting as a parent outside its planned stripe, or a packet in more copies than its sender's planned capacity.
+- No center acts as a parent outside its planned stripe, and no node sends more copies of a packet at once than its planned capacity. That the institute sends each packet just once, and on time, is only tested.
 - A center is given only messages that are addressed to it, each with the time at which the network delivered it. That the network's times are right is only tested.
 
 Of the report:
