@@ -44,7 +44,9 @@ In the last of those, center 1 was relaying stripe 1 to centers 2 and 8:
 Time and memory grow with centers × stripes × length. 10,000 centers for two minutes take about a minute and 70 MB. A node with thousands of children, or a chain of thousands of relays, makes a run several times slower.
 
 ## How the trees form
-A node knows only what its neighbors tell it.
+Stripes are assigned once, by a quick rule, which can leave a stripe short of places where another assignment wouldn't. `--centers 7 --stripes 2 --feeds 1 --capacity 3,3,2,2,2,0,0` leaves a center without stripe 2, though 3+3 and 2+2+2 would reach everyone.
+
+After that, a node knows only what its neighbors tell it.
 - **Finding a parent.** A center asks the institute for a place in each tree. A full node refers it to a child that has reported an opening in its branch.
 - **Displacing.** A full node gives its weakest child's place to a seeker that can feed more, and sends that child to the seeker.
 - **Reattaching.** Parents advertise their ancestry five times a second, and children report back. An orphan keeps its own children, and asks its former ancestors, nearest first.
