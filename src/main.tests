@@ -86,6 +86,69 @@ test "a latecomer is judged from when it arrives" with scenarios {
   })
 }
 
+const quick = "--feeds 1 --length 3s --lead-in 950ms --min-latency 3ms --max-latency 5ms"
+
+test "a displaced classroom gets the newcomer's place, ahead of one that was waiting"
+    with scenarios {
+  with_tool(() => {
+    school = "--centers 3 --stripes 1 --capacity 1,0,0"
+    expect run_command("{school} {quick} --arrive 3=0s --arrive 1=1s --seed 17") == CommandResult {
+      stdout: """
+        Trees at the end of the lecture, as parent (children/capacity) -> children
+
+        Stripe 1 reaches 2 of 3
+          institute (1/1) -> 1
+            1 (1/1) -> 2
+          not connected: 3
+
+        Stripes in time for playback, out of 1
+
+        center  relays  fewest  average  late  missing  gaps in  timeline                        note
+             1       1       0     0.95     0        1  1        ..........0===================  arrived at 1s
+             2       1       1     1.00     0        0  -        ==============================
+             3       1       0     0.00     0       30  1        000000000000000000000000000000  arrived at 0s
+
+        Each timeline mark is 100ms, and shows the fewest stripes in time.
+        = is all of them, + is more than 9, and . is away.
+
+        """,
+    }
+  })
+}
+
+test "a displaced classroom keeps a stripe that it doesn't relay" with scenarios {
+  with_tool(() => {
+    school = "--centers 4 --stripes 2 --capacity 3,1,0,0"
+    expect run_command("{school} {quick} --arrive 3=0s --arrive 4=0s --arrive 2=1s --seed 9")
+      == CommandResult {
+        stdout: """
+          Trees at the end of the lecture, as parent (children/capacity) -> children
+
+          Stripe 1 reaches 4 of 4
+            institute (1/1) -> 1
+              1 (3/3) -> 2 3 4
+
+          Stripe 2 reaches 2 of 4
+            institute (1/1) -> 2
+              2 (1/1) -> 1
+            not connected: 3 4
+
+          Stripes in time for playback, out of 2
+
+          center  relays  fewest  average  late  missing  gaps in  timeline                        note
+               1       1       2     2.00     0        0  -        ==============================
+               2       2       0     1.90     0        2  1 2      ..........0===================  arrived at 1s
+               3       2       0     0.96     0       31  1 2      011111111111111111111111111111  arrived at 0s
+               4       2       0     0.96     0       31  1 2      011111111111111111111111111111  arrived at 0s
+
+          Each timeline mark is 100ms, and shows the fewest stripes in time.
+          = is all of them, + is more than 9, and . is away.
+
+          """,
+      }
+  })
+}
+
 test "the help gives the defaults" with scenarios {
   with_tool(() => {
     help = run_command("--help")
