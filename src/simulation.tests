@@ -1,4 +1,4 @@
-import ./lectures { Capacities, School, Storm, calm_plan, stormy_plan }
+import ./lectures { Capacities, Capacity, School, Storm, calm_plan, stormy_plan }
 import ./network { Conditions }
 import ./plan { Departure, Manner, enroll }
 import ./playback { Fate }
@@ -223,6 +223,51 @@ test "a strong latecomer displaces a weak relay, which then hangs under it" (see
   expect ended.children(1, 0) == [2, 3]
   expect ended.center(4).playback.fates[0][..10] == List.filled(10, Fate.missing)
   for center in ended.centers { expect center.playback.fates[0][19] == :played }
+}
+
+type Millis = Int where 2 <= it <= 2000
+type Watchers = Int where 0 <= it <= 8
+
+// Has one center arrive when the trees are quiet, and returns each center and stripe that went
+// dark. The lecture begins as it arrives, and lasts until the trees are quiet again.
+fn lost_to_arrival(school: School, newcomer: NodeId, longest: Duration) -> List<(NodeId, Stripe)> {
+  var plan = slow_plan(school, longest)
+  plan.lead_in = 6s + longest * 60
+  plan.schedule.packets = (3s + longest * 30).ms() / 100
+  plan.classrooms[newcomer - 1].late_arrival = 0s
+  before = run(Plan { ..plan, schedule: Schedule { ..plan.schedule, packets: 0 } })
+  ended = run(plan)
+
+  var lost = List<(NodeId, Stripe)>()
+  for stripe in 0..school.stripes {
+    for id in before.connected(stripe) {
+      if ended.center(id).playback.fates[stripe].last() != Fate.played { lost.push((id, stripe)) }
+    }
+  }
+
+  lost
+}
+
+test "whoever had a stripe has it again after one center arrives" (
+  school: School,
+  watchers: Watchers,
+  pick: u8,
+  longest: Millis,
+) {
+  // The extra watchers make it likely that some are waiting for a place.
+  relays = school.capacities.first_items(8)
+  crowded = School { ..school, capacities: relays + List.filled(watchers, Capacity(0)) }
+  expect lost_to_arrival(crowded, 1 + Int(pick) % relays.size, longest * 1ms).is_empty()
+}
+
+// Messages overtake each other in only a few runs, so this tries many seeds on the smallest trees.
+test "a displaced watcher or relay keeps its stripe, in whatever order the messages arrive" {
+  capacities: Capacities = each([1, 0, 0, 0], [2, 1, 0, 0, 0, 0], [1, 2, 0, 0, 0, 0])
+  longest = each(5ms, 300ms, 2s)
+  for seed in 1..=100 {
+    school = School { stripes: 1, feeds: 1, capacities, seed: u64(seed) }
+    expect lost_to_arrival(school, 1, longest).is_empty()
+  }
 }
 
 // This looks only at the messages, and works out for itself what should have been played.
