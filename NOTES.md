@@ -10,6 +10,8 @@ None.
 4. A packet that reaches me late never counts as played, and one that reaches me in time counts once.
 5. When one center departs, I lose at most one stripe: the one that it relayed.
 6. Once things are quiet, I get every stripe that has a place to spare.
+7. On a network that loses nothing, when one center arrives while things are quiet, I have every stripe that I had again once things are quiet.
+8. A place that's kept for a displaced center counts against its relay's capacity, and is never kept for good.
 
 ## Other rules
 - Each stripe has ten packets a second, and the length is rounded up to a whole packet.
@@ -17,6 +19,9 @@ None.
 - Lost packets aren't sent again. A late packet is still passed on, so it shows as late further down too.
 - Stripes are assigned once, before the start, and with no search: strongest center first, each to the stripe with the least capacity so far. So a stripe that loses too many relays stays short of places.
 - A weaker relay is one that can feed fewer children in that stripe. A center that only watches a stripe can feed none, so every relay is stronger than it.
+- A kept place is timed as a silent child's is, from when the seeker first hears that it displaced someone. It lapses then even if the displaced center has settled elsewhere long before.
+- A stronger seeker takes a kept place only if none is free and no child is weaker than the center that it's kept for.
+- A displaced center waits for a displacer that has a place but is cut off, for as long as it would wait for a silent parent.
 - Classrooms don't take turns at a stripe that's short of places. The watchers that lose the race for a place go without.
 - Capacity counts children. Control messages don't use any, and they're delayed and lost as packets are.
 - A neighbor is taken for gone after 800ms of silence plus twice `--max-latency`, which is all that a node knows of the network. Each tree is timed separately, and a parent whose packets arrive isn't silent.

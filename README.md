@@ -48,7 +48,7 @@ Stripes are assigned once, by a quick rule, which can leave a stripe short of pl
 
 After that, a node knows only what its neighbors tell it.
 - **Finding a parent.** A center asks the institute for a place in each tree. A full node refers it to a child that has reported an opening in its branch.
-- **Displacing.** A full node gives its weakest child's place to a seeker that can feed more, and sends that child to the seeker.
+- **Displacing.** A full node gives its weakest child's place to a seeker that can feed more, and sends that child to the seeker. If the seeker has a free place, it keeps one for that child, and only a stronger center can take it first. If the child doesn't come, the place opens after about a second.
 - **Reattaching.** Parents advertise their ancestry five times a second, and children report back. An orphan keeps its own children, and asks its former ancestors, nearest first.
 
 Those rules are in src/relay.stet (a parent's side), src/uplink.stet (a child's side), src/center.stet and src/institute.stet. src/simulation.stet runs them over src/network.stet.

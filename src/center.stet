@@ -83,7 +83,7 @@ pub fn Center.receive(edit self, envelope: Envelope, now: Duration) -> List<Enve
   }
 
   // An advert that names this center as an ancestor never wins it a parent, or keeps one.
-  claim if envelope.message is :down(:advert(ticket, ancestry)) and ancestry.has(@relay.id) {
+  claim if envelope.message is :down(:advert(ticket, ancestry, _)) and ancestry.has(@relay.id) {
     before = (old @uplinks)[envelope.stripe]
     if before.is_current(envelope.from, ticket) {
       @uplinks[envelope.stripe].link is not :attached(_)
@@ -99,7 +99,7 @@ pub fn Center.receive(edit self, envelope: Envelope, now: Duration) -> List<Enve
   claim {
     before = (old @uplinks)[envelope.stripe]
     link = @uplinks[envelope.stripe].link
-    if envelope.message is :down(:advert(ticket, ancestry))
+    if envelope.message is :down(:advert(ticket, ancestry, _))
         and before.is_current(envelope.from, ticket)
         and not ancestry.has(@relay.id) {
       link is :attached(parent) and parent.id == envelope.from and parent.ancestry == ancestry
@@ -112,8 +112,9 @@ pub fn Center.receive(edit self, envelope: Envelope, now: Duration) -> List<Enve
   claim {
     before = (old @uplinks)[envelope.stripe]
     is_dismissal = match envelope.message {
-      :down(:turn_away(ticket, _)) => before.is_current(envelope.from, ticket)
-      :down(:advert(ticket, ancestry)) =>
+      :down(:turn_away(ticket, _) | :displace(ticket, _, _)) =>
+        before.is_current(envelope.from, ticket)
+      :down(:advert(ticket, ancestry, _)) =>
         before.is_current(envelope.from, ticket) and ancestry.has(@relay.id)
       else => false
     }
@@ -128,7 +129,7 @@ pub fn Center.receive(edit self, envelope: Envelope, now: Duration) -> List<Enve
     before = (old @uplinks)[envelope.stripe]
     is_heard = match envelope.message {
       :down(:packet(_)) => envelope.from == parent.id
-      :down(:advert(ticket, _)) => before.is_current(envelope.from, ticket)
+      :down(:advert(ticket, _, _)) => before.is_current(envelope.from, ticket)
       else => false
     }
 
@@ -167,13 +168,19 @@ pub fn Center.receive(edit self, envelope: Envelope, now: Duration) -> List<Enve
   }
 
   Envelope { from, stripe, message, .. } = envelope
+  if stripe == @relay.stripe
+      and message is :down(:advert(ticket, _, some(owed)) | :displace(ticket, _, some(owed))) {
+    @relay.keep_place(owed, ticket, now)
+  }
+
   match message {
     :up(request) if stripe == @relay.stripe =>
       @relay.receive(from, request, @uplinks[stripe].ancestry(), now)
     :up(_) => []
-    :down(:advert(ticket, ancestry)) => @uplinks[stripe].hear_advert(from, ticket, ancestry, now)
+    :down(:advert(ticket, ancestry, _)) => @uplinks[stripe].hear_advert(from, ticket, ancestry, now)
     :down(:turn_away(ticket, instead)) =>
       @uplinks[stripe].hear_turn_away(from, ticket, instead, now)
+    :down(:displace(ticket, by, _)) => @uplinks[stripe].hear_displace(from, ticket, by, now)
     :down(:packet(number)) => {
       @uplinks[stripe].hear_packet(from, now)
       is_first_copy = @playback.receive(stripe, number, now)

@@ -1,4 +1,4 @@
-import ./protocol { ToChild, ToParent }
+import ./protocol { Displaced, ToChild, ToParent }
 
 const two_stripes = Schedule { stripes: 2, packets: 10, playback_delay: 1s }
 const timing = Timing { round_trip: 100ms }
@@ -16,10 +16,10 @@ fn relaying_center() -> Center {
   var center = Center.new(7, 1, 3, two_stripes)
   expect center.tick(timing, 0s) == [up(7, 0, 0, :ask(1, 0)), up(7, 0, 1, :ask(1, 3))]
   for stripe in 0..2 {
-    expect center.receive(down(0, 7, stripe, :advert(1, [0])), 0s).is_empty()
+    expect center.receive(down(0, 7, stripe, :advert(1, [0], none)), 0s).is_empty()
   }
 
-  expect center.receive(up(8, 7, 1, :ask(4, 0)), 0s) == [down(7, 8, 1, :advert(4, [0, 7]))]
+  expect center.receive(up(8, 7, 1, :ask(4, 0)), 0s) == [down(7, 8, 1, :advert(4, [0, 7], none))]
   center
 }
 
@@ -46,7 +46,7 @@ test "a center stops feeding a child that says goodbye" {
 test "a center reports an opening only in its own stripe" {
   var center = relaying_center()
   expect center.tick(timing, 200ms) == [
-    down(7, 8, 1, :advert(4, [0, 7])),
+    down(7, 8, 1, :advert(4, [0, 7], none)),
     up(7, 0, 0, :report(1, none)),
     up(7, 0, 1, :report(1, 0)),
   ]
@@ -55,7 +55,7 @@ test "a center reports an opening only in its own stripe" {
 test "a center that's cut off keeps its children, and tells them" {
   var center = relaying_center()
   _ = center.receive(down(0, 7, 1, :turn_away(1, none)), 0s)
-  expect center.tick(timing, 200ms).has(down(7, 8, 1, :advert(4, [7])))
+  expect center.tick(timing, 200ms).has(down(7, 8, 1, :advert(4, [7], none)))
 }
 
 test "a center keeps a silent child up to the limit, and no longer" {
@@ -94,6 +94,14 @@ test "a center waits one round trip for the node that it was referred to" {
   expect center.uplinks[0].link is :resting
 }
 
+test "a center keeps a place for the one that it displaced, whichever message says so first" {
+  var center = Center.new(7, 1, 1, two_stripes)
+  _ = center.tick(timing, 0s)
+  owed = Displaced { id: 8, strength: 0 }
+  _ = center.receive(down(0, 7, 1, each(ToChild.advert(1, [0], owed), :displace(1, 5, owed))), 5ms)
+  expect center.relay.kept.map(place => (place.center, place.since)) == [(owed, 5ms)]
+}
+
 test "a center that leaves tells its children and all its parents" {
   expect relaying_center().goodbyes()
     == [down(7, 8, 1, :turn_away(4, none)), up(7, 0, 0, :leave(1)), up(7, 0, 1, :leave(1))]
@@ -116,10 +124,11 @@ test "a loop that forms on stale ancestry is broken at the next beat" {
   // Each is displaced and referred to the other, and gets an offer that the other had made while
   // it was still under the institute.
   _ = a.tick(timing, 0s) + b.tick(timing, 0s)
-  _ = a.hear_all([down(0, 1, 0, :advert(1, [0]))]) + b.hear_all([down(0, 2, 0, :advert(1, [0]))])
+  _ = a.hear_all([down(0, 1, 0, :advert(1, [0], none))])
+    + b.hear_all([down(0, 2, 0, :advert(1, [0], none))])
   offers = a.hear_all([up(2, 1, 0, :ask(2, 2))]) + b.hear_all([up(1, 2, 0, :ask(2, 2))])
-  _ = a.hear_all([down(0, 1, 0, :turn_away(1, 2))] + offers)
-  _ = b.hear_all([down(0, 2, 0, :turn_away(1, 1))] + offers)
+  _ = a.hear_all([down(0, 1, 0, :displace(1, 2, none))] + offers)
+  _ = b.hear_all([down(0, 2, 0, :displace(1, 1, none))] + offers)
   expect a.uplinks[0].parent() == 2 and b.uplinks[0].parent() == 1
 
   // A packet goes around only once.

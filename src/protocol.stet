@@ -22,18 +22,26 @@ pub type ToParent =
   | report(ticket: Ticket, opening: Int?)
   | leave(ticket: Ticket)
 
+// A center that has lost its place to a stronger one.
+pub data Displaced { id: NodeId, strength: Strength }
+
+// `owed` is the center that the child displaced to get its place. Any message can be lost or
+// overtaken, so each one that could be the first to tell the child of that place repeats it.
 pub type ToChild =
   // Grants a place, and is repeated as a heartbeat. The ancestry runs from the top of the tree down
   // to the sender, so it starts with the institute unless the branch is cut off.
-  | advert(ticket: Ticket, ancestry: List<NodeId>)
-  // Refuses a place or takes one back, and may name a node to try instead.
+  | advert(ticket: Ticket, ancestry: List<NodeId>, owed: Displaced?)
+  // Refuses a place or takes one back, and may name a node to try instead. A sender that names
+  // itself has a place, but is cut off.
   | turn_away(ticket: Ticket, instead: NodeId?)
+  // Takes a place back for a stronger center, which is the one to try next.
+  | displace(ticket: Ticket, by: NodeId, owed: Displaced?)
   | packet(number: PacketNumber)
 
 // Whether each advert among these messages has this ancestry.
 pub spec fn advertises_only(ancestry: [NodeId], sent: [Envelope]) -> Bool {
   every envelope in sent {
-    if envelope.message is :down(:advert(_, advertised)) { advertised == ancestry }
+    if envelope.message is :down(:advert(_, advertised, _)) { advertised == ancestry }
   }
 }
 

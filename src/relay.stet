@@ -2,7 +2,9 @@
 //
 // A Relay doesn't know where it hangs in the tree, so its owner passes in the ancestry to
 // advertise.
-import ./protocol { Envelope, NodeId, Strength, Ticket, Timing, ToChild, ToParent, institute_id }
+import ./protocol {
+  Displaced, Envelope, NodeId, Strength, Ticket, Timing, ToChild, ToParent, institute_id,
+}
 import ./schedule { PacketNumber, Stripe }
 
 pub data Child {
@@ -13,14 +15,23 @@ pub data Child {
   heard_at: Duration,
 }
 
+// A place that's kept for a center which this relay displaced from its own parent.
+pub data KeptPlace { center: Displaced, since: Duration }
+
+// A place here that went to a stronger seeker.
+data Displacement { center: Displaced, by: NodeId, at: Duration }
+
 pub type Relay {
   pub readonly id: NodeId,
   pub readonly stripe: Stripe,
   pub readonly capacity: Strength,
   pub readonly children: List<Child> = [],
+  pub readonly kept: List<KeptPlace> = [],
+  pub readonly last_owed: Ticket = 0,  // the latest of its own requests to have displaced a center
+  displacements: List<Displacement> = [],  // the recent ones, oldest first
   last_referral: Size = 0,  // a position in children
 }
-  claim @children.size <= @capacity
+  claim @children.size + @kept.size <= @capacity
   // No child holds two places.
   claim every i in 0..@children.size {
     every j in 0..i { @children[i].id != @children[j].id }
@@ -32,6 +43,19 @@ pub fn Relay.new(id: NodeId, stripe: Stripe, capacity: Strength) -> Relay {
 
 pub spec fn Relay.feeds(self, id: NodeId) -> Bool {
   any child in @children { child.id == id }
+}
+
+fn Relay.has_free_place(self) -> Bool { @children.size + @kept.size < @capacity }
+
+pub fn Relay.keeps_place_for(self, id: NodeId) -> Bool { @kept.any(place => place.center.id == id) }
+
+// Keeps a free place, if there is one, for the center that this relay's request displaced. The news
+// is repeated, and only counts the first time, so that a place that has lapsed isn't kept again.
+pub fn Relay.keep_place(edit self, center: Displaced, request: Ticket, now: Duration) {
+  if request <= @last_owed { return }
+  @last_owed = request
+  has_place = @keeps_place_for(center.id) or @children.any(child => child.id == center.id)
+  if @has_free_place() and not has_place { @kept.push(KeptPlace { center, since: now }) }
 }
 
 pub fn Relay.receive(
@@ -49,16 +73,16 @@ pub fn Relay.receive(
   }
 
   // Such a seeker isn't refused while there's a free place, or a child that's weaker.
+  spec is_full = old @children.size + old @kept.size == old @capacity
   claim if may_join and message is :ask(_, strength) {
     has_weaker = any child in old @children { child.strength < strength }
-    if old @children.size < @capacity or has_weaker { @feeds(from) }
+    if not is_full or has_weaker { @feeds(from) }
   }
 
   // A child only goes at its own word, or for a stronger seeker when no place is free.
   claim every child in old @children {
     @feeds(child.id) or match message {
-      :ask(_, strength) =>
-        child.strength < strength and old @children.size == @capacity and @feeds(from)
+      :ask(_, strength) => child.strength < strength and is_full and @feeds(from)
       :report(_, _) => false
       :leave(ticket) => from == child.id and ticket == child.ticket
     }
@@ -83,7 +107,7 @@ pub fn Relay.receive(
     }
     :report(ticket, opening) => {
       at = @children.find_where(child => child.id == from and child.ticket == ticket)
-        else return [@send(from, :turn_away(ticket, none))]
+        else return [@dismissal(from, ticket)]
       @children[at].opening = opening
       @children[at].heard_at = now
       []
@@ -99,13 +123,18 @@ fn Relay.answer(edit self, seeker: Child, ancestry: [NodeId]) -> List<Envelope> 
   // A child only loses its place to a stronger seeker, and only if no place is free.
   claim every child in old @children {
     if child.id != seeker.id and not @children.has(child) {
-      child.strength < seeker.strength and old @children.size == @capacity
+      child.strength < seeker.strength and old @children.size + old @kept.size == old @capacity
     }
   }
 
-  // A branch that's cut off has nothing to offer, and an ancestor would only close a loop.
-  if ancestry.first() != institute_id or ancestry.has(seeker.id) {
-    return [@send(seeker.id, :turn_away(seeker.ticket, none))]
+  // An ancestor would only close a loop.
+  if ancestry.has(seeker.id) { return [@send(seeker.id, :turn_away(seeker.ticket, none))] }
+
+  // A branch that's cut off has nothing to offer yet. A center that this relay displaced can get
+  // here before the news of that does, so it needs to know whether to ask again.
+  if ancestry.first() != institute_id {
+    has_place = @has_free_place() or @keeps_place_for(seeker.id)
+    return [@send(seeker.id, :turn_away(seeker.ticket, if has_place { @id } else { none }))]
   }
 
   if @children.find_where(child => child.id == seeker.id) is some(at) {
@@ -115,7 +144,18 @@ fn Relay.answer(edit self, seeker: Child, ancestry: [NodeId]) -> List<Envelope> 
     return [@advert(seeker, ancestry)]
   }
 
-  if @children.size < @capacity {
+  // A place that was kept for this seeker is free to it.
+  @kept.retain(place => place.center.id != seeker.id)
+  if @has_free_place() {
+    @children.push(seeker)
+    return [@advert(seeker, ancestry)]
+  }
+
+  // A kept place goes before that of a child that's no weaker, since nobody is being fed in it.
+  if @kept.find_min_by(place => place.center.strength) is some(at)
+      and @kept[at].center.strength < seeker.strength
+      and @children.all(child => child.strength >= @kept[at].center.strength) {
+    _ = @kept.remove(at)
     @children.push(seeker)
     return [@advert(seeker, ancestry)]
   }
@@ -124,10 +164,24 @@ fn Relay.answer(edit self, seeker: Child, ancestry: [NodeId]) -> List<Envelope> 
   if @children.find_min_by(child => child.strength) is some(at)
       and @children[at].strength < seeker.strength {
     displaced = replace(edit @children[at], seeker)
-    return [@advert(seeker, ancestry), @send(displaced.id, :turn_away(displaced.ticket, seeker.id))]
+    center = Displaced { id: displaced.id, strength: displaced.strength }
+    @displacements.push(Displacement { center, by: seeker.id, at: seeker.heard_at })
+    return [@advert(seeker, ancestry), @dismissal(displaced.id, displaced.ticket)]
   }
 
   [@send(seeker.id, :turn_away(seeker.ticket, @next_referral(seeker.strength)))]
+}
+
+// Tells a center that it has no place here. The answer to its last report can overtake the news
+// that it was displaced, so that answer has to say as much.
+fn Relay.dismissal(self, id: NodeId, ticket: Ticket) -> Envelope {
+  displacement = @displacements.last_where(recent => recent.center.id == id)
+    else return @send(id, :turn_away(ticket, none))
+  @send(id, :displace(ticket, displacement.by, @owed_by(id)))
+}
+
+fn Relay.owed_by(self, id: NodeId) -> Displaced? {
+  @displacements.last_where(recent => recent.by == id)?.center
 }
 
 // Picks a child that has an opening for this strength. The children take turns, so that a crowd of
@@ -144,7 +198,8 @@ fn Relay.next_referral(edit self, strength: Strength) -> NodeId? {
   none
 }
 
-// The least strength that would win a place here or further down, if any would.
+// The least strength that would win a place here or further down, if any would. A kept place counts
+// as open, so that its center can still be referred here if a message is lost.
 pub fn Relay.opening(self) -> Int? {
   if @children.size < @capacity { return 0 }
   @children
@@ -155,12 +210,15 @@ pub fn Relay.opening(self) -> Int? {
     .min()
 }
 
-// Drops the children that have gone silent, and sends a heartbeat to the rest.
+// Drops the children that have gone silent and the places that were kept as long, and sends a
+// heartbeat to each child that remains.
 pub fn Relay.tick(edit self, ancestry: [NodeId], timing: Timing, now: Duration) -> List<Envelope> {
   claim @children
     == (old @children).filter(child => now - child.heard_at <= 800ms + timing.round_trip)
 
   @children.retain(child => now - child.heard_at <= timing.silence_limit())
+  @kept.retain(place => now - place.since <= timing.silence_limit())
+  @displacements.retain(recent => now - recent.at <= timing.silence_limit())
   @children.map(child => @advert(child, ancestry))
 }
 
@@ -173,7 +231,7 @@ pub fn Relay.goodbyes(self) -> List<Envelope> {
 }
 
 fn Relay.advert(self, child: Child, ancestry: [NodeId]) -> Envelope {
-  @send(child.id, :advert(child.ticket, copy ancestry))
+  @send(child.id, :advert(child.ticket, copy ancestry, @owed_by(child.id)))
 }
 
 fn Relay.send(self, to: NodeId, take message: ToChild) -> Envelope {

@@ -22,9 +22,9 @@ fn full_relay(strengths: [Strength]) -> Relay {
 
 test "seekers get places until the capacity is reached" {
   var relay = Relay.new(1, 2, 2)
-  expect relay.hear(5, :ask(7, 0)) == [down(5, :advert(7, rooted))]
+  expect relay.hear(5, :ask(7, 0)) == [down(5, :advert(7, rooted, none))]
   expect relay.opening() == 0
-  expect relay.hear(6, :ask(1, 0)) == [down(6, :advert(1, rooted))]
+  expect relay.hear(6, :ask(1, 0)) == [down(6, :advert(1, rooted, none))]
   expect relay.hear(7, :ask(1, 0)) == [down(7, :turn_away(1, none))]
   expect relay.forward(9) == [down(5, :packet(9)), down(6, :packet(9))]
 }
@@ -37,8 +37,9 @@ test "a relay with no capacity has no opening" {
 
 test "a relay that's cut off, or that hangs under the seeker, offers no place" {
   var relay = Relay.new(1, 2, 2)
-  ancestry: List<NodeId> = each([1], [4, 1], [0, 5, 1])
-  expect relay.receive(5, :ask(1, 3), ancestry, 0s) == [down(5, :turn_away(1, none))]
+  ancestry: List<NodeId> = each([1], [4, 1], [5, 1], [0, 5, 1])
+  instead: NodeId? = if ancestry.has(5) { none } else { 1 }
+  expect relay.receive(5, :ask(1, 3), ancestry, 0s) == [down(5, :turn_away(1, instead))]
   expect relay.children.is_empty()
 }
 
@@ -53,7 +54,7 @@ test "a full relay refers seekers in turn to the children that have an opening" 
 test "a child that asks again keeps one place, and its older messages are ignored" {
   var relay = Relay.new(1, 2, 3)
   _ = relay.hear(5, :ask(2, 0))
-  expect relay.hear(5, :ask(3, 0)) == [down(5, :advert(3, rooted))]
+  expect relay.hear(5, :ask(3, 0)) == [down(5, :advert(3, rooted, none))]
   expect relay.hear(5, each(ToParent.ask(1, 0), :leave(2))).is_empty()
   expect relay.children.map(child => (child.id, child.ticket)) == [(5, 3)]
   expect relay.hear(5, :leave(3)).is_empty()
@@ -69,7 +70,7 @@ test "a silent child loses its place" {
   var relay = full_relay([0, 0])
   _ = relay.receive(11, :report(1, none), rooted, 500ms)
   expect relay.tick(rooted, timing, 900ms).size == 2
-  expect relay.tick(rooted, timing, 901ms) == [down(11, :advert(1, rooted))]
+  expect relay.tick(rooted, timing, 901ms) == [down(11, :advert(1, rooted, none))]
   expect relay.child_ids() == [11]
 }
 
@@ -77,12 +78,15 @@ test "a new request keeps a child's place, but a report on an old ticket doesn't
   var relay = full_relay([0, 0])
   _ = relay.receive(10, :ask(2, 0), rooted, 500ms)
   expect relay.receive(11, :report(0, none), rooted, 500ms) == [down(11, :turn_away(0, none))]
-  expect relay.tick(rooted, timing, 901ms) == [down(10, :advert(2, rooted))]
+  expect relay.tick(rooted, timing, 901ms) == [down(10, :advert(2, rooted, none))]
 }
 
 test "a stronger seeker displaces the weakest child, which is sent to it" {
   var relay = full_relay([3, 1, 2])
-  expect relay.hear(5, :ask(7, 3)) == [down(5, :advert(7, rooted)), down(11, :turn_away(1, 5))]
+  expect relay.hear(5, :ask(7, 3)) == [
+    down(5, :advert(7, rooted, Displaced { id: 11, strength: 1 })),
+    down(11, :displace(1, 5, none)),
+  ]
   expect relay.child_ids() == [10, 5, 12]
 }
 
@@ -100,4 +104,72 @@ test "a full relay's opening is the easiest one in its branch" {
   expect relay.opening() == 2
   _ = relay.hear(11, :report(1, 8))
   expect relay.opening() == 5
+}
+
+test "both sides of a displacement are told again, for as long as a silent child is kept" {
+  var relay = full_relay([1])
+  _ = relay.hear(5, :ask(7, 3))
+  _ = relay.receive(5, :report(7, 0), rooted, 500ms)
+  expect relay.tick(rooted, timing, 900ms)
+    == [down(5, :advert(7, rooted, Displaced { id: 10, strength: 1 }))]
+  expect relay.hear(10, :report(1, none)) == [down(10, :displace(1, 5, none))]
+
+  expect relay.tick(rooted, timing, 901ms) == [down(5, :advert(7, rooted, none))]
+  expect relay.hear(10, :report(1, none)) == [down(10, :turn_away(1, none))]
+}
+
+test "a seeker that's displaced in turn is told whom it owes a place" {
+  var relay = full_relay([1])
+  _ = relay.hear(5, :ask(7, 2))
+  expect relay.hear(6, :ask(1, 3)).has(down(5, :displace(7, 6, Displaced { id: 10, strength: 1 })))
+}
+
+// Has one free place left, which has been kept for center 8 since 0s.
+fn keeping_relay(children: [Strength], kept: Strength) -> Relay {
+  var relay = Relay.new(1, 2, children.size + 1)
+  for at, strength in children { _ = relay.hear(10 + at, :ask(1, strength)) }
+  relay.keep_place(Displaced { id: 8, strength: kept }, 1, 0s)
+  relay
+}
+
+test "a kept place is for the displaced center, and the other places are open to all" {
+  var relay = Relay.new(1, 2, 2)
+  relay.keep_place(Displaced { id: 8, strength: 1 }, 1, 0s)
+  expect relay.hear(5, :ask(1, 1)) == [down(5, :advert(1, rooted, none))]
+  expect relay.hear(6, :ask(1, each(0, 1))) == [down(6, :turn_away(1, 5))]
+  expect relay.hear(8, :ask(4, 1)) == [down(8, :advert(4, rooted, none))]
+  expect relay.child_ids() == [5, 8] and relay.kept.is_empty()
+}
+
+test "a stronger seeker takes a kept place, unless a child is weaker still" {
+  child = each(0, 1, 2)
+  var relay = keeping_relay([child], 1)
+  _ = relay.hear(5, :ask(1, 2))
+  expect relay.child_ids() == if child == 0 { [5] } else { [10, 5] }
+  expect relay.keeps_place_for(8) == (child == 0)
+}
+
+test "a kept place lapses when a silent child's would, however often the news is repeated" {
+  var relay = keeping_relay([], 0)
+  _ = relay.tick(rooted, timing, 900ms)
+  relay.keep_place(Displaced { id: 8, strength: 0 }, each(1, 2), 900ms)
+  expect relay.hear(5, :ask(1, 0)) == [down(5, :turn_away(1, none))]
+
+  _ = relay.tick(rooted, timing, 901ms)
+  relay.keep_place(Displaced { id: 8, strength: 0 }, 1, 901ms)
+  expect relay.hear(5, :ask(2, 0)) == [down(5, :advert(2, rooted, none))]
+}
+
+test "no place is kept if none is free, or for a center that has one" {
+  var full = full_relay([0]), roomy = Relay.new(1, 2, 2)
+  _ = roomy.hear(8, :ask(1, 0))
+  full.keep_place(Displaced { id: 8, strength: 0 }, 1, 0s)
+  roomy.keep_place(Displaced { id: 8, strength: 0 }, 1, 0s)
+  expect full.kept.is_empty() and roomy.kept.is_empty()
+}
+
+test "a relay that's cut off only names itself to a seeker that it has a place for" {
+  var relay = keeping_relay([], 0)
+  expect relay.receive(8, :ask(1, 0), [1], 0s) == [down(8, :turn_away(1, 1))]
+  expect relay.receive(5, :ask(1, 0), [1], 0s) == [down(5, :turn_away(1, none))]
 }

@@ -97,9 +97,9 @@ test "each message of a tiny lecture arrives one latency after its cause" {
   _ = run_watched(plan, delivery => heard.push((delivery.at, delivery.envelope.message)))
   expect heard.sorted_by(((at, message)) => (at, "{message}")) == [
     (30ms, :up(:ask(1, 0))),
-    (60ms, :down(:advert(1, [0]))),
+    (60ms, :down(:advert(1, [0], none))),
     (130ms, :down(:packet(1))),
-    (230ms, :down(:advert(1, [0]))),
+    (230ms, :down(:advert(1, [0], none))),
     (230ms, :down(:packet(2))),
     (230ms, :up(:report(1, none))),
     (280ms, :up(:leave(1))),
@@ -270,6 +270,18 @@ test "a displaced watcher or relay keeps its stripe, in whatever order the messa
   }
 }
 
+test "a place that's kept for a center that has crashed goes to one that was waiting" (seed: u64) {
+  var plan = calm_plan(School { stripes: 1, feeds: 1, capacities: [1, 0, 0], seed }, 3)
+  plan.conditions = Conditions { min_latency: 3ms, max_latency: 5ms, loss: 0.0 }
+  plan.classrooms[0].late_arrival = 1s
+  plan.classrooms[1].departure = Departure { at: 1s, manner: :crash }
+  plan.classrooms[2].late_arrival = 0s
+
+  // The place is kept from about 1.01s, and lapses at the first beat that's 810ms after that.
+  expect run(plan).center(3).playback.fates[0]
+    == List.filled(21, Fate.missing) + List.filled(9, Fate.played)
+}
+
 // This looks only at the messages, and works out for itself what should have been played.
 test "in a storm, the traffic keeps the rules and agrees with what's played" (
   school: School,
@@ -280,7 +292,7 @@ test "in a storm, the traffic keeps the rules and agrees with what's played" (
   var earliest = Map<(NodeId, Stripe, PacketNumber), Duration>()
   ended = run_watched(plan, delivery => {
     Envelope { from, to, stripe, message } = delivery.envelope
-    if message is :down(:advert(_, ancestry)) {
+    if message is :down(:advert(_, ancestry, _)) {
       expect ancestry.last() == from and Set.of(ancestry).size == ancestry.size
     }
 

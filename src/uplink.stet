@@ -9,6 +9,9 @@ pub type Link =
 
 pub data Parent { id: NodeId, ancestry: List<NodeId>, heard_at: Duration }
 
+// The center that has just displaced this one, and may be keeping a place for it.
+data Displacer { id: NodeId, since: Duration }
+
 pub type Uplink {
   pub readonly center: NodeId,
   pub readonly stripe: Stripe,
@@ -16,6 +19,7 @@ pub type Uplink {
   pub readonly link: Link = :resting,
   pub readonly ticket: Ticket = 0,
   leads: List<NodeId> = [],  // whom to try if the present link fails, last first
+  displacer: Displacer? = none,
 }
   claim if @link is :attached(parent) { not parent.ancestry.has(@center) }
 
@@ -82,7 +86,22 @@ pub fn Uplink.hear_turn_away(
   now: Duration,
 ) -> List<Envelope> {
   if not @is_current(from, ticket) { return [] }
-  if instead is some(node) { @ask(node, now) } else { @try_next_lead(now) }
+
+  // A node that's cut off is only worth asking again if it's the displacer.
+  if instead is some(node) and (node != from or node == @displacer?.id) { return @ask(node, now) }
+  @try_next_lead(now)
+}
+
+pub fn Uplink.hear_displace(
+  edit self,
+  from: NodeId,
+  ticket: Ticket,
+  by: NodeId,
+  now: Duration,
+) -> List<Envelope> {
+  if not @is_current(from, ticket) { return [] }
+  @displacer = Displacer { id: by, since: now }
+  @ask(by, now)
 }
 
 // `opening` is what this center has to offer below it in this tree.
@@ -92,6 +111,10 @@ pub fn Uplink.tick(edit self, opening: Int?, timing: Timing, now: Duration) -> L
     @link == old @link
   } else {
     @link is not :attached(_)
+  }
+
+  if @displacer is some(displacer) and now - displacer.since > timing.silence_limit() {
+    @displacer = none
   }
 
   match @link {

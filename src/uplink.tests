@@ -52,8 +52,27 @@ test "an orphan tries its ancestors, nearest first, and then starts over" {
 
 test "a displaced center tries the one that displaced it" {
   var uplink = under_5()
-  expect uplink.hear_turn_away(5, 2, 8, 0s) == [up(8, :ask(3, 3))]
+  expect uplink.hear_displace(5, 2, 8, 0s) == [up(8, :ask(3, 3))]
   expect uplink.parent() is none
+
+  // That one has no place, so it goes on to its ancestors.
+  expect uplink.hear_turn_away(8, 3, none, 0s) == [up(4, :ask(4, 3))]
+}
+
+test "a displaced center keeps asking a displacer that's cut off, but not for good" {
+  var uplink = under_5()
+  _ = uplink.hear_displace(5, 2, 8, 0s)
+  expect uplink.hear_turn_away(8, 3, 8, 850ms) == [up(8, :ask(4, 3))]
+  _ = uplink.tick(none, timing, 900ms)
+  expect uplink.hear_turn_away(8, 4, 8, 900ms) == [up(8, :ask(5, 3))]
+  _ = uplink.tick(none, timing, 901ms)
+  expect uplink.hear_turn_away(8, 5, 8, 901ms) == [up(4, :ask(6, 3))]
+}
+
+test "a center doesn't wait for any other node that's cut off" {
+  var uplink = asking_5()
+  expect uplink.hear_turn_away(5, 2, 5, 0s).is_empty()
+  expect uplink.link is :resting
 }
 
 test "messages from an earlier attempt don't disturb the present parent" {
@@ -61,5 +80,6 @@ test "messages from an earlier attempt don't disturb the present parent" {
   from = each(0, 5)
   expect uplink.hear_advert(from, 1, [0], 0s) == [up(from, :leave(1))]
   expect uplink.hear_turn_away(from, 1, 8, 0s).is_empty()
+  expect uplink.hear_displace(from, 1, 8, 0s).is_empty()
   expect uplink.ancestry() == [0, 4, 5, 9]
 }
