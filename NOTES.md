@@ -20,7 +20,7 @@ None.
 - Stripes are assigned once, before the start, and with no search: strongest center first, each to the stripe with the least capacity so far. So a stripe that loses too many relays stays short of places.
 - A weaker relay is one that can feed fewer children in that stripe. A center that only watches a stripe can feed none, so every relay is stronger than it.
 - A kept place is timed as a silent child's is, from when the seeker first hears that it displaced someone. It lapses then even if the displaced center has settled elsewhere long before.
-- A stronger seeker takes a kept place only if none is free and no child is weaker than the center that it's kept for.
+- A stronger seeker takes a kept place only if none is free and no child is weaker than the center that it's kept for. That counts as displacing the center, so the seeker keeps a place for it in turn.
 - A displaced center waits for a displacer that has a place but is cut off, for as long as it would wait for a silent parent.
 - Classrooms don't take turns at a stripe that's short of places. The watchers that lose the race for a place go without.
 - Capacity counts children. Control messages don't use any, and they're delayed and lost as packets are.

@@ -18,8 +18,9 @@ pub data Child {
 // A place that's kept for a center which this relay displaced from its own parent.
 pub data KeptPlace { center: Displaced, since: Duration }
 
-// A place here that went to a stronger seeker.
-data Displacement { center: Displaced, by: NodeId, at: Duration }
+// A place here that went to a stronger seeker. If it was only being kept, its center can't be told
+// until it asks for it.
+data Displacement { center: Displaced, by: NodeId, at: Duration, is_told: Bool }
 
 pub type Relay {
   pub readonly id: NodeId,
@@ -155,7 +156,8 @@ fn Relay.answer(edit self, seeker: Child, ancestry: [NodeId]) -> List<Envelope> 
   if @kept.find_min_by(place => place.center.strength) is some(at)
       and @kept[at].center.strength < seeker.strength
       and @children.all(child => child.strength >= @kept[at].center.strength) {
-    _ = @kept.remove(at)
+    center = @kept.remove(at).center
+    @displacements.push(Displacement { center, by: seeker.id, at: seeker.heard_at, is_told: false })
     @children.push(seeker)
     return [@advert(seeker, ancestry)]
   }
@@ -165,8 +167,15 @@ fn Relay.answer(edit self, seeker: Child, ancestry: [NodeId]) -> List<Envelope> 
       and @children[at].strength < seeker.strength {
     displaced = replace(edit @children[at], seeker)
     center = Displaced { id: displaced.id, strength: displaced.strength }
-    @displacements.push(Displacement { center, by: seeker.id, at: seeker.heard_at })
+    @displacements.push(Displacement { center, by: seeker.id, at: seeker.heard_at, is_told: true })
     return [@advert(seeker, ancestry), @dismissal(displaced.id, displaced.ticket)]
+  }
+
+  // The seeker has come for a kept place that was taken, so it follows the one that took it.
+  if @displacements.find_where(recent => recent.center.id == seeker.id and not recent.is_told)
+      is some(at) {
+    @displacements[at].is_told = true
+    return [@dismissal(seeker.id, seeker.ticket)]
   }
 
   [@send(seeker.id, :turn_away(seeker.ticket, @next_referral(seeker.strength)))]

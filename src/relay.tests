@@ -149,6 +149,17 @@ test "a stronger seeker takes a kept place, unless a child is weaker still" {
   expect relay.keeps_place_for(8) == (child == 0)
 }
 
+test "a seeker that takes a kept place owes one, and the center is sent to it once" {
+  var relay = keeping_relay([], 1)
+  expect relay.hear(5, :ask(1, 2))
+    == [down(5, :advert(1, rooted, Displaced { id: 8, strength: 1 }))]
+  expect relay.hear(8, :ask(1, 1)) == [down(8, :displace(1, 5, none))]
+
+  // If that seeker turns out to be full, the center is treated like any other.
+  _ = relay.hear(5, :report(1, none))
+  expect relay.hear(8, :ask(2, 1)) == [down(8, :turn_away(2, none))]
+}
+
 test "a kept place lapses when a silent child's would, however often the news is repeated" {
   var relay = keeping_relay([], 0)
   _ = relay.tick(rooted, timing, 900ms)

@@ -228,13 +228,17 @@ test "a strong latecomer displaces a weak relay, which then hangs under it" (see
 type Millis = Int where 2 <= it <= 2000
 type Watchers = Int where 0 <= it <= 8
 
-// Has one center arrive when the trees are quiet, and returns each center and stripe that went
-// dark. The lecture begins as it arrives, and lasts until the trees are quiet again.
-fn lost_to_arrival(school: School, newcomer: NodeId, longest: Duration) -> List<(NodeId, Stripe)> {
+// Has some centers arrive when the trees are quiet, and returns each center and stripe that went
+// dark. The lecture begins as they arrive, and lasts until the trees are quiet again.
+fn lost_to_arrival(
+  school: School,
+  newcomers: [NodeId],
+  longest: Duration,
+) -> List<(NodeId, Stripe)> {
   var plan = slow_plan(school, longest)
   plan.lead_in = 6s + longest * 60
   plan.schedule.packets = (3s + longest * 30).ms() / 100
-  plan.classrooms[newcomer - 1].late_arrival = 0s
+  for id in newcomers { plan.classrooms[id - 1].late_arrival = 0s }
   before = run(Plan { ..plan, schedule: Schedule { ..plan.schedule, packets: 0 } })
   ended = run(plan)
 
@@ -257,7 +261,7 @@ test "whoever had a stripe has it again after one center arrives" (
   // The extra watchers make it likely that some are waiting for a place.
   relays = school.capacities.first_items(8)
   crowded = School { ..school, capacities: relays + List.filled(watchers, Capacity(0)) }
-  expect lost_to_arrival(crowded, 1 + Int(pick) % relays.size, longest * 1ms).is_empty()
+  expect lost_to_arrival(crowded, [1 + Int(pick) % relays.size], longest * 1ms).is_empty()
 }
 
 // Messages overtake each other in only a few runs, so this tries many seeds on the smallest trees.
@@ -266,7 +270,15 @@ test "a displaced watcher or relay keeps its stripe, in whatever order the messa
   longest = each(5ms, 300ms, 2s)
   for seed in 1..=100 {
     school = School { stripes: 1, feeds: 1, capacities, seed: u64(seed) }
-    expect lost_to_arrival(school, 1, longest).is_empty()
+    expect lost_to_arrival(school, [1], longest).is_empty()
+  }
+}
+
+test "a displaced watcher keeps its stripe when a stronger newcomer takes its kept place" {
+  longest = each(5ms, 300ms, 2s)
+  for seed in 1..=100 {
+    school = School { stripes: 1, feeds: 1, capacities: [1, 1, 0, 0, 0, 0], seed: u64(seed) }
+    expect lost_to_arrival(school, [1, 2], longest).is_empty()
   }
 }
 
