@@ -147,6 +147,22 @@ pub fn Center.receive(edit self, envelope: Envelope, now: Duration) -> List<Enve
     Relay.receive(_, envelope.from, request, line_down_to(self), now) returned result
   }
 
+  // The first news that it displaced a center makes it keep a free place for that one.
+  claim if envelope.stripe == @relay.stripe
+      and envelope.message
+        is :down(:advert(ticket, _, some(owed)) | :displace(ticket, _, some(owed)))
+      and ticket > old @relay.last_owed
+      and old @relay.children.size + old @relay.kept.size < @relay.capacity {
+    @relay.keeps_place_for(owed.id) or @relay.feeds(owed.id)
+  }
+
+  // Only a request takes a kept place away, and a new one is timed from now.
+  claim if envelope.message is :down(_) {
+    every place in old @relay.kept { @relay.kept.has(place) }
+  }
+
+  claim every place in @relay.kept { (old @relay.kept).has(place) or place.since == now }
+
   // Nothing counts as played except a packet that was here by its deadline, and each of those does.
   claim @playback.schedule == old @playback.schedule
   claim every stripe, fates in @playback.fates {
@@ -210,6 +226,9 @@ pub fn Center.tick(edit self, timing: Timing, now: Duration) -> List<Envelope> {
       (@uplinks[stripe].link is :attached(_)) == (now - parent.heard_at <= limit)
     }
   }
+
+  // A kept place lasts just as long.
+  claim @relay.kept == (old @relay.kept).filter(place => now - place.since <= limit)
 
   var sent = @relay.tick(@uplinks[@relay.stripe].ancestry(), timing, now)
   for edit uplink in @uplinks {

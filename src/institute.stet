@@ -10,6 +10,8 @@ pub type Institute {
   claim every stripe, relay in @relays {
     relay.id == institute_id and relay.stripe == stripe and relay.capacity == @feeds
   }
+  // It displaces nobody, so it has nobody to keep a place for.
+  claim every relay in @relays { relay.kept.is_empty() }
   claim every method { @feeds == old @feeds and @relays.size == old @relays.size }
 
 pub fn Institute.new(stripes: Size, feeds: Strength) -> Institute {

@@ -53,6 +53,13 @@ pub fn Relay.keeps_place_for(self, id: NodeId) -> Bool { @kept.any(place => plac
 // Keeps a free place, if there is one, for the center that this relay's request displaced. The news
 // is repeated, and only counts the first time, so that a place that has lapsed isn't kept again.
 pub fn Relay.keep_place(edit self, center: Displaced, request: Ticket, now: Duration) {
+  spec is_due = request > old @last_owed
+    and old @children.size + old @kept.size < old @capacity
+    and not (old self).feeds(center.id)
+    and not (old self).keeps_place_for(center.id)
+  claim @kept == if is_due { old @kept + [KeptPlace { center, since: now }] } else { old @kept }
+  claim @last_owed == max(old @last_owed, request) and @children == old @children
+
   if request <= @last_owed { return }
   @last_owed = request
   has_place = @keeps_place_for(center.id) or @children.any(child => child.id == center.id)
@@ -86,6 +93,40 @@ pub fn Relay.receive(
       :ask(_, strength) => child.strength < strength and is_full and @feeds(from)
       :report(_, _) => false
       :leave(ticket) => from == child.id and ticket == child.ticket
+    }
+  }
+
+  // A kept place only goes to its own center, or to a stronger one when no place is free.
+  claim every place in old @kept {
+    @kept.has(place)
+      or (message is :ask(_, strength)
+        and @feeds(from)
+        and (from == place.center.id or (strength > place.center.strength and is_full)))
+  }
+
+  // That center isn't refused, and nor is a stronger one.
+  claim if may_join and message is :ask(_, strength) {
+    every place in old @kept {
+      if from == place.center.id or strength > place.center.strength { @feeds(from) }
+    }
+  }
+
+  // No request makes it keep a place, or keep one for longer.
+  claim every place in @kept { (old @kept).has(place) }
+
+  // A child that's displaced is sent to the seeker, and the seeker is told whom it owes a place.
+  claim every child in old @children {
+    if message is :ask(ticket, _) and not @feeds(child.id) {
+      result.size == 2
+        and result[0].to == from
+        and result[0].message is :down(:advert(granted, _, some(owed)))
+        and granted == ticket
+        and owed.id == child.id
+        and owed.strength == child.strength
+        and result[1].to == child.id
+        and result[1].message is :down(:displace(lost, by, _))
+        and lost == child.ticket
+        and by == from
     }
   }
 
@@ -224,6 +265,7 @@ pub fn Relay.opening(self) -> Int? {
 pub fn Relay.tick(edit self, ancestry: [NodeId], timing: Timing, now: Duration) -> List<Envelope> {
   claim @children
     == (old @children).filter(child => now - child.heard_at <= 800ms + timing.round_trip)
+  claim @kept == (old @kept).filter(place => now - place.since <= 800ms + timing.round_trip)
 
   @children.retain(child => now - child.heard_at <= timing.silence_limit())
   @kept.retain(place => now - place.since <= timing.silence_limit())
