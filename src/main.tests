@@ -65,6 +65,14 @@ test "options that make no sense are refused" with scenarios {
   })
 }
 
+test "a lecture or a lead-in of more than a day is refused" with scenarios {
+  with_tool(() => {
+    option = each("--length", "--lead-in")
+    expect run_command("--centers 1 --stripes 1 --loss 100 {option} 86400001ms")
+      == refusal("{option}: must be at most 24h")
+  })
+}
+
 test "a center that departs is out of the trees, and is judged on what it stayed for"
     with scenarios {
   with_tool(() => {
