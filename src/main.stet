@@ -13,6 +13,15 @@ fn main() -> u8 {
     last Options.plan returned planned and identical(played, planned)
   }
 
+  // No run is started that's over a limit.
+  claim before simulation.run(played) {
+    streams = played.classrooms.size * played.schedule.stripes
+    played.schedule.packets <= 864_000
+      and played.lead_in <= 24h
+      and streams <= 500_000
+      and streams * played.schedule.packets <= 1_000_000_000
+  }
+
   claim before report.describe(ended) { last simulation.run returned ran and identical(ended, ran) }
 
   chosen = cli.read<Options>("lecture") catch e { return cli.report(e) }

@@ -73,8 +73,17 @@ pub fn Options.plan(self) -> Plan {
     0 <= result.schedule.packets * 100_000 - @length.micros() < 100_000
   }
 
-  // Only a center's coming or going can be refused.
-  claim if @arrive.is_empty() and @crash.is_empty() and @leave.is_empty() { succeeds }
+  // A run that's over a limit is refused before any center is enrolled.
+  spec is_within_limits = @length <= 24h
+    and @lead_in <= 24h
+    and @centers * @stripes <= 500_000
+    and @centers * @stripes * @length.micros().ceil_div(100_000) <= 1_000_000_000
+  claim if not is_within_limits { fails and enroll never called }
+
+  // Apart from that, only a center's coming or going can be refused.
+  claim if is_within_limits and @arrive.is_empty() and @crash.is_empty() and @leave.is_empty() {
+    succeeds
+  }
 
   pattern = @capacity.pattern
   capacities = List.filled_by(@centers, at => Size(pattern[at % pattern.size]))
