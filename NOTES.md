@@ -12,6 +12,7 @@ None.
 6. Once things are quiet, I get every stripe that has a place to spare.
 7. On a network that loses nothing, when one center arrives while things are quiet, I have every stripe that I had again once things are quiet.
 8. A place that's kept for a displaced center counts against its relay's capacity, and is never kept for good.
+9. A run over a limit is refused before it takes any memory to speak of, and no run within the limits is refused for its size.
 
 ## Other rules
 - Each stripe has ten packets a second, and the length is rounded up to a whole packet.
@@ -30,4 +31,4 @@ None.
 - A classroom's numbers cover just the packets that it was present for, from sending to deadline. So its timeline ends `--delay` before it departs, and the time that a latecomer spends finding parents counts as missing.
 - The stripes in time are counted for each packet number, and the report gives the fewest and the average. The average is rounded down, so any gap shows.
 - A tree shows only the links that both ends agree on when the lecture ends. A message that arrives exactly then still counts, and after that only packets are delivered. Centers that have departed aren't counted in it.
-- Counts and capacities on the command line have to fit in 32 bits. The exit code is 2 for a wrong option, 3 if the report can't be written, and 102 if the system refuses it memory.
+- `--feeds`, each capacity and each center's number have to fit in 32 bits, and a time of tens of thousands of years isn't read as a time at all. The exit code is 2 for a wrong option, 3 if the report can't be written, and 102 if the system refuses it memory.

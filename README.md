@@ -41,7 +41,13 @@ In the last of those, center 1 was relaying stripe 1 to centers 2 and 8:
 
 `fewest` and `average` count stripes, `late` and `missing` count packets, and `gaps in` lists the stripes that those packets were in.
 
-Time and memory grow with centers × stripes × length. 10,000 centers for two minutes take about a minute and 70 MB. A node with thousands of children, or a chain of thousands of relays, makes a run several times slower.
+A run is refused, with exit code 2, for the first of these limits that it breaks:
+1. `--length` is at most 24h.
+2. `--lead-in` is at most 24h.
+3. Centers × stripes is at most 500,000.
+4. Centers × stripes × packets in a stripe is at most 1,000,000,000. A stripe has ten packets a second, and the length is rounded up to a whole packet.
+
+There's no limit on running time. Time and memory grow with centers × stripes × length. 10,000 centers for two minutes take about a minute and 70 MB. A node with thousands of children, or a chain of thousands of relays, makes a run several times slower.
 
 ## How the trees form
 Stripes are assigned once, by a quick rule, which can leave a stripe short of places where another assignment wouldn't. `--centers 7 --stripes 2 --feeds 1 --capacity 3,3,2,2,2,0,0` leaves a center without stripe 2, though 3+3 and 2+2+2 would reach everyone.

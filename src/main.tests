@@ -49,6 +49,7 @@ test "the network's options reach the simulation" with scenarios {
 test "options that make no sense are refused" with scenarios {
   with_tool(() => {
     expect run_command("--centers 0") == refusal("--centers: must be at least 1")
+    expect run_command("--centers many") == refusal("--centers has to be an integer")
     expect run_command("--stripes 0") == refusal("--stripes: must be at least 1")
     expect run_command("--length 0s") == refusal("--length: must be more than 0s")
     expect run_command("--loss 101") == refusal("--loss: must be from 0 to 100")
@@ -70,6 +71,54 @@ test "a lecture or a lead-in of more than a day is refused" with scenarios {
     option = each("--length", "--lead-in")
     expect run_command("--centers 1 --stripes 1 --loss 100 {option} 86400001ms")
       == refusal("{option}: must be at most 24h")
+  })
+}
+
+test "a run that's too large is refused for the first limit that it breaks" with scenarios {
+  with_tool(() => {
+    huge = "--centers 10000000000 --stripes 10000000000"
+    expect run_command("--length 30d") == refusal("--length: must be at most 24h")
+    expect run_command("{huge} --lead-in 300d --length 30d")
+      == refusal("--length: must be at most 24h")
+    expect run_command("{huge} --lead-in 300d") == refusal("--lead-in: must be at most 24h")
+    expect run_command("--centers 1 --stripes 1 --lead-in 86400001ms")
+      == refusal("--lead-in: must be at most 24h")
+
+    for options in [
+      "--stripes 1000000",
+      "--centers 166667 --stripes 3 --length 100ms",
+      "--centers 4294967295 --stripes 4294967295 --length 24h",
+      "--centers 10000000000 --stripes 10000000000",
+      "--centers 99999999999999999999999",
+    ] {
+      expect run_command(options)
+        == refusal("the run is too large: centers x stripes must be at most 500,000")
+    }
+
+    expect run_command("--centers 2500 --stripes 4 --length 10000001ms")
+      == refusal("the run is too large: centers x stripes x packets must be at most 1,000,000,000")
+  })
+}
+
+test "a day's lecture with a day's lead-in is allowed" with scenarios {
+  with_tool(() => {
+    expect run_command("--centers 1 --stripes 1 --length 24h --lead-in 24h") == CommandResult {
+      stdout: """
+        Trees at the end of the lecture, as parent (children/capacity) -> children
+
+        Stripe 1 reaches 1 of 1
+          institute (1/2) -> 1
+
+        Stripes in time for playback, out of 1
+
+        center  relays  fewest  average  late  missing  gaps in  timeline                        note
+             1       1       1     1.00     0        0  -        ==============================
+
+        Each timeline mark is 2880s, and shows the fewest stripes in time.
+        = is all of them, + is more than 9, and . is away.
+
+        """,
+    }
   })
 }
 

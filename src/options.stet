@@ -4,10 +4,14 @@ import ./network { Conditions, Percent }
 import ./plan { Departure, Manner, Plan, enroll }
 import ./schedule { Schedule, packet_interval }
 
+const max_duration = 24h
+const max_streams = 500_000        // A stream is one stripe, as one center receives it.
+const max_packets = 1_000_000_000  // in all the streams together
+
 // Simulates a live lecture that centers relay to each other, as stripes along separate trees.
 pub data Options {
-  centers: Count = 20,  // how many centers there are, numbered from 1
-  stripes: Count = 3,   // how many stripes the lecture is divided into
+  centers: Factor = Whole { value: 20 },  // how many centers there are, numbered from 1
+  stripes: Factor = Whole { value: 3 },   // how many stripes the lecture is divided into
   // how many children centers 1, 2 and so on can feed; the list repeats
   capacity: Capacities = Capacities { pattern: [6, 4, 3] },
   feeds: Count = 2,                    // how many centers the institute can feed in each stripe
@@ -24,6 +28,8 @@ pub data Options {
 } where min_latency <= max_latency, "--min-latency is above --max-latency"
 
 pub Options is cli.Cli {
+  centers as "--centers N",
+  stripes as "--stripes N",
   capacity as "--capacity N,N,...",
   loss as "--loss PERCENT",
   arrive as "--arrive CENTER=TIME",
@@ -31,12 +37,31 @@ pub Options is cli.Cli {
   leave as "--leave CENTER=TIME"
 }
 
-// Options that each make sense, but not together.
+// Options that can each be read, but that don't make a run.
 pub type Conflict { pub message: LogLine }
 
 type Count = u32 where it >= 1, "must be at least 1"
+type Factor = Whole where it.value >= 1, "must be at least 1"
 type Positive = Duration where it > 0s, "must be more than 0s"
 type NotNegative = Duration where it >= 0s, "can't be negative"
+
+// An integer with any number of digits, so that a huge count gets the same refusal as a large one.
+pub type Whole { value: Int }
+
+pub Whole is Shown {
+  fn text(self) -> Text { "{@value}" }
+}
+
+pub Whole is FromText {
+  misfit = "has to be an integer"
+
+  fn read(text: Str) -> Whole? {
+    if text.to_int() is some(value) { return Whole { value } }
+    digits = text.trim_prefix("+")
+    if digits.is_empty() or not digits.bytes.all(byte => byte.is_digit()) { return none }
+    Whole { value: Int.max_value() }  // Either way, it's over the limit.
+  }
+}
 
 pub type Capacities { pattern: List<u32> } where pattern.size > 0
 
@@ -57,14 +82,15 @@ pub Capacities is FromText {
 pub fn Options.plan(self) -> Plan {
   // The limits and the deadlines are the ones that were asked for.
   claim if succeeds {
-    result.classrooms.size == @centers and every at, room in result.classrooms {
-      room.capacity == @capacity.pattern[at % @capacity.pattern.size] and room.stripe < @stripes
+    result.classrooms.size == @centers.value and every at, room in result.classrooms {
+      room.capacity == @capacity.pattern[at % @capacity.pattern.size]
+        and room.stripe < @stripes.value
     }
   }
 
   claim if succeeds {
     result.feeds == @feeds
-      and result.schedule.stripes == @stripes
+      and result.schedule.stripes == @stripes.value
       and result.schedule.playback_delay == @delay
   }
 
@@ -76,8 +102,8 @@ pub fn Options.plan(self) -> Plan {
   // A run that's over a limit is refused before any center is enrolled.
   spec is_within_limits = @length <= 24h
     and @lead_in <= 24h
-    and @centers * @stripes <= 500_000
-    and @centers * @stripes * @length.micros().ceil_div(100_000) <= 1_000_000_000
+    and @centers.value * @stripes.value <= 500_000
+    and @centers.value * @stripes.value * @length.micros().ceil_div(100_000) <= 1_000_000_000
   claim if not is_within_limits { fails and enroll never called }
 
   // Apart from that, only a center's coming or going can be refused.
@@ -85,9 +111,10 @@ pub fn Options.plan(self) -> Plan {
     succeeds
   }
 
+  @check_size()
   pattern = @capacity.pattern
-  capacities = List.filled_by(@centers, at => Size(pattern[at % pattern.size]))
-  var classrooms = enroll(capacities, @stripes)
+  capacities = List.filled_by(@centers.value, at => Size(pattern[at % pattern.size]))
+  var classrooms = enroll(capacities, @stripes.value)
   for (center, at) in @arrive {
     @check_event("arrive", center, at)
     edit room = classrooms[center - 1]
@@ -109,11 +136,7 @@ pub fn Options.plan(self) -> Plan {
   }
 
   Plan {
-    schedule: Schedule {
-      stripes: @stripes,
-      packets: @length.micros().ceil_div(packet_interval.micros()),
-      playback_delay: @delay,
-    },
+    schedule: Schedule { stripes: @stripes.value, packets: @packets(), playback_delay: @delay },
     feeds: @feeds,
     classrooms,
     lead_in: @lead_in,
@@ -122,8 +145,27 @@ pub fn Options.plan(self) -> Plan {
   }
 }
 
+fn Options.packets(self) -> Int { @length.micros().ceil_div(packet_interval.micros()) }
+
+// Reports the first limit that's broken.
+fn Options.check_size(self) {
+  if @length > max_duration { fail Conflict { message: "--length: must be at most 24h" } }
+  if @lead_in > max_duration { fail Conflict { message: "--lead-in: must be at most 24h" } }
+
+  // This divides, because the product might not fit in an Int.
+  if @centers.value > max_streams / @stripes.value {
+    fail Conflict { message: "the run is too large: centers x stripes must be at most 500,000" }
+  }
+
+  if @centers.value * @stripes.value * @packets() > max_packets {
+    fail Conflict {
+      message: "the run is too large: centers x stripes x packets must be at most 1,000,000,000",
+    }
+  }
+}
+
 fn Options.check_event(self, option: Str, center: Count, at: Duration) {
-  if center > @centers {
+  if center > @centers.value {
     fail Conflict { message: "--{option}: there's no center {center}" }
   }
 

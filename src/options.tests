@@ -2,8 +2,8 @@ import ./plan { Classroom }
 
 test "each option reaches its own part of the plan" {
   chosen = Options {
-    centers: 5,
-    stripes: 2,
+    centers: Whole { value: 5 },
+    stripes: Whole { value: 2 },
     capacity: Capacities { pattern: [4, 0] },
     feeds: 3,
     length: 2001ms,
@@ -37,4 +37,19 @@ test "each option reaches its own part of the plan" {
     conditions: Conditions { min_latency: 3ms, max_latency: 80ms, loss: 1.5 },
     seed: 42,
   }
+}
+
+test "a run that's exactly at a limit is allowed" {
+  (centers, stripes, length) = each((125_000, 4, 100ms), (2500, 4, 10_000s), (1, 1, 24h))
+  chosen = Options {
+    centers: Whole { value: centers },
+    stripes: Whole { value: stripes },
+    length,
+    lead_in: 24h,
+    arrive: [],
+    crash: [],
+    leave: [],
+  }
+
+  expect chosen.plan().classrooms.size == centers
 }
