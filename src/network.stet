@@ -23,19 +23,22 @@ pub proof fn slow_is_not_gone(conditions: Conditions, quick: Duration, slow: Dur
 
 pub data Delivery { at: Duration, envelope: Envelope }
 
-pub type Network { conditions: Conditions, rng: random.Rng, in_flight: Heap<Delivery> = Heap() }
+// The envelope is boxed because a large run spends much of its time moving these in the heap.
+data InFlight { at: Duration, envelope: Box<Envelope> }
+
+pub type Network { conditions: Conditions, rng: random.Rng, in_flight: Heap<InFlight> = Heap() }
 
 pub fn Network.new(conditions: Conditions, seed: u64) -> Network {
   Network { conditions, rng: random.new(seed) }
 }
 
-fn arrives_before(a: Delivery, b: Delivery) -> Bool { a.at < b.at }
+fn arrives_before(a: InFlight, b: InFlight) -> Bool { a.at < b.at }
 
 pub fn Network.send(edit self, take envelopes: List<Envelope>, now: Duration) {
   for envelope in take envelopes {
     if @rng.chance(@conditions.loss / 100.0) { continue }
     micros = @rng.between(@conditions.min_latency.micros(), @conditions.max_latency.micros())
-    @in_flight.push(Delivery { at: now + micros * 1us, envelope }, arrives_before)
+    @in_flight.push(InFlight { at: now + micros * 1us, envelope: Box.of(envelope) }, arrives_before)
   }
 }
 
@@ -43,5 +46,6 @@ pub fn Network.send(edit self, take envelopes: List<Envelope>, now: Duration) {
 pub fn Network.next(edit self, until: Duration?) -> Delivery? {
   first = try @in_flight.peek()
   if until is some(limit) and first.at > limit { return none }
-  @in_flight.pop(arrives_before)
+  InFlight { at, envelope } = try @in_flight.pop(arrives_before)
+  Delivery { at, envelope: take envelope.value }
 }
