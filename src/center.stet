@@ -156,12 +156,18 @@ pub fn Center.receive(edit self, envelope: Envelope, now: Duration) -> List<Enve
     @relay.keeps_place_for(owed.id) or @relay.feeds(owed.id)
   }
 
-  // Only a request takes a kept place away, and a new one is timed from now.
+  // Only a request takes a kept place away.
   claim if envelope.message is :down(_) {
     every place in old @relay.kept { @relay.kept.has(place) }
   }
 
-  claim every place in @relay.kept { (old @relay.kept).has(place) or place.since == now }
+  // It keeps a place for nobody else, and doesn't restart the time of one that's kept already.
+  claim every place in @relay.kept {
+    is_owed = envelope.message is :down(:advert(_, _, some(owed)) | :displace(_, _, some(owed)))
+      and owed == place.center
+    (old @relay.kept).has(place)
+      or (is_owed and place.since == now and not (old @relay).keeps_place_for(place.center.id))
+  }
 
   // Nothing counts as played except a packet that was here by its deadline, and each of those does.
   claim @playback.schedule == old @playback.schedule
