@@ -47,7 +47,7 @@ A run is refused, with exit code 2, for the first of these limits that it breaks
 3. Centers × stripes is at most 500,000.
 4. Centers × stripes × packets in a stripe is at most 1,000,000,000. A stripe has ten packets a second, and the length is rounded up to a whole packet.
 
-There's no limit on running time. Time and memory grow with centers × stripes × length. 10,000 centers for two minutes take about a minute and 70 MB. A node with thousands of children, or a chain of thousands of relays, makes a run several times slower.
+There's no limit on running time. Time and memory grow with centers × stripes × length. 10,000 centers for two minutes take about a minute and 70 MB, and a run at the last limit takes at least 1 GB. A node with thousands of children, or a chain of thousands of relays, makes a run several times slower.
 
 ## How the trees form
 Stripes are assigned once, by a quick rule, which can leave a stripe short of places where another assignment wouldn't. `--centers 7 --stripes 2 --feeds 1 --capacity 3,3,2,2,2,0,0` leaves a center without stripe 2, though 3+3 and 2+2+2 would reach everyone.
@@ -63,17 +63,20 @@ Those rules are in src/relay.stet (a parent's side), src/uplink.stet (a child's 
 The proofs are about calls that return. None says that a run ends, or that it has enough memory.
 
 Of one node, for any messages in any order:
-- No center has more children than its capacity, and the institute never has more than its feeds in a stripe.
+- No center has more children and kept places together than its capacity, and the institute never has more than its feeds in a stripe.
 - A center acts as a parent only in its assigned stripe. It sends the first copy of each of those packets to each child, and uploads no other packet.
 - A center advertises the ancestry that it last accepted from its parent, with itself added, or just itself if it has no parent. The institute advertises just itself.
 - A center never takes or keeps a parent on an advert whose ancestry includes the center. It takes no new child that's in its own ancestry, and none while that ancestry doesn't start at the institute. A loop can still form on stale ancestry, and that it's then broken is only tested.
-- In a stripe that it relays, a node gives any other seeker a place if one is free, or if a child is weaker. A seeker displaces a child only if it's stronger and no place is free. That the weakest child is the one to go, and that it's told where to try next, are only tested.
+- In a stripe that it relays, a node gives any other seeker a place if one is free and not kept, or if a child is weaker. A seeker displaces a child only if it's stronger and no such place is free. The child is then sent to the seeker, and the seeker is told whom it displaced. That the weakest child is the one to go, and that both are told again later, are only tested.
+- A center that first hears that its latest request displaced another keeps a free place for it, if it has one. Only that center can take the place, or a stronger one when no other is free, and neither is refused unless the relay is cut off or hangs under it. That the displaced center comes for the place in time, and that a stronger one passes it on, are only tested.
+- At a beat, a kept place lapses exactly if it was kept more than 800ms and a round trip ago. No message extends it.
 - A center marks a packet as played exactly when its first copy arrives by the deadline. Any other packet that arrives is marked late, and a mark never changes.
 - A message about one stripe doesn't change a center's links in another, or make it send anything in another.
 - At a beat, a node drops a neighbor exactly if it was last heard more than 800ms and a round trip ago. A parent is heard by its packets and adverts, and a child by its requests and reports. That each beat comes with the right time and round trip is only tested.
 - Apart from such a silence, a center loses its parent only if that parent turns it away or advertises a loop.
 
 Of a whole run:
+- Options that are over a limit are refused before any center is enrolled, and no run is started with them. Options within the limits are only refused for an arrival or a departure. That starts from the options as they were read, and which limit the message names is only tested.
 - The plan has the capacities, feeds, stripe count, delay and length that the options give. Each node has its capacity, stripe and deadlines from that plan, from start to end.
 - No center acts as a parent outside its planned stripe, and no node sends more copies of a packet at once than its planned capacity. That the institute sends each packet just once, and on time, is only tested.
 - A center is given only messages that are addressed to it, each with the time at which the network delivered it. That the network's times are right is only tested.
@@ -84,6 +87,7 @@ Of the report:
 
 ## What's only tested
 - On a network that loses nothing, with latencies of up to 2s, one departure costs the others no packet outside the stripe that it relayed.
+- On such a network, when one center arrives while things are quiet, every center that had a stripe gets it back.
 - On such a network, each tree comes to hold as many centers as it has places for. On a fast one, that's tested after many departures too.
 - With up to 60% loss, and centers coming and going, the printed rows agree with a plain model that sees only the traffic, and the printed trees agree with the nodes' own links.
 - The simulated network, when each message is sent, how stripes are assigned, reading the options, arrivals and departures, and the exit codes.
