@@ -13,11 +13,14 @@ None.
 7. On a network that loses nothing, when one center arrives while things are quiet, I have every stripe that I had again once things are quiet.
 8. A place that's kept for a displaced center counts against its relay's capacity, and is never kept for good.
 9. A run over a limit is refused before it takes any memory to speak of, and no run within the limits is refused for its size.
+10. A node resends only packets that it holds, in a stripe that it relays, to its own children, and never more than its allowance from one beat to the next.
+11. On a network that loses nothing, if the trees have settled before the lecture and no center comes or goes, nothing is resent.
+12. Without `--repair`, nobody asks for a packet or resends one, and a seed gives the report that it gave before there was such an option. `--repair 0` is that same run, reported in the new form.
 
 ## Other rules
 - Each stripe has ten packets a second, and the length is rounded up to a whole packet.
 - A packet's deadline is `--delay` after the institute sends it. One that arrives exactly then is in time.
-- Lost packets aren't sent again. A late packet is still passed on, so it shows as late further down too.
+- Lost packets are only sent again with `--repair`. A late packet is still passed on, so it shows as late further down too.
 - Stripes are assigned once, before the start, and with no search: strongest center first, each to the stripe with the least capacity so far. So a stripe that loses too many relays stays short of places.
 - A weaker relay is one that can feed fewer children in that stripe. A center that only watches a stripe can feed none, so every relay is stronger than it.
 - A kept place is timed as a silent child's is, from when the seeker first hears that it displaced someone. It lapses then even if the displaced center has settled elsewhere long before.
@@ -25,10 +28,24 @@ None.
 - A displaced center waits for a displacer that has a place but is cut off, for as long as it would wait for a silent parent.
 - Classrooms don't take turns at a stripe that's short of places. The watchers that lose the race for a place go without.
 - Capacity counts children. Control messages don't use any, and they're delayed and lost as packets are.
-- A neighbor is taken for gone after 800ms of silence plus twice `--max-latency`, which is all that a node knows of the network. Each tree is timed separately, and a parent whose packets arrive isn't silent.
+- A neighbor is taken for gone after 800ms of silence plus twice `--max-latency`, which is all that a node knows of the network. Each tree is timed separately, and a parent whose packets arrive, resent or not, isn't silent.
 - A relay that knows it's cut off from the institute takes no new children until it hears that it's back. That news moves down a tree one level every 200ms.
 - The institute never fails. A center arrives at most once and departs at most once, in that order, before the lecture ends.
 - A classroom's numbers cover just the packets that it was present for, from sending to deadline. So its timeline ends `--delay` before it departs, and the time that a latecomer spends finding parents counts as missing.
 - The stripes in time are counted for each packet number, and the report gives the fewest and the average. The average is rounded down, so any gap shows.
-- A tree shows only the links that both ends agree on when the lecture ends. A message that arrives exactly then still counts, and after that only packets are delivered. Centers that have departed aren't counted in it.
-- `--feeds`, each capacity and each center's number have to fit in 32 bits, and a time of tens of thousands of years isn't read as a time at all. The exit code is 2 for a wrong option, 3 if the report can't be written, and 102 if the system refuses it memory.
+- A tree shows only the links that both ends agree on when the lecture ends. A message that arrives exactly then still counts, and after that only packets and requests for them are delivered. Centers that have departed aren't counted in it.
+- `--feeds`, `--repair`, each capacity and each center's number have to fit in 32 bits, and a time of tens of thousands of years isn't read as a time at all. The exit code is 2 for a wrong option, 3 if the report can't be written, and 102 if the system refuses it memory.
+
+With `--repair N`:
+- From one beat to the next, a center may resend N packets on top of feeding its children, and the institute N in each stripe. Unused allowance isn't saved up. A request that arrives exactly at a beat draws on the allowance that's ending.
+- At each beat, a center asks its present parent in each stripe for the packets that it lacks, that are overdue, and whose deadlines haven't passed. It doesn't ask a parent that it drops at that beat.
+- A packet is overdue once it's older than `--max-latency` times the center's depth, going by the ancestry that it last accepted, even one that's cut off. The institute's children are at depth 1. So a tree has only settled once every center in it has heard its true ancestry.
+- A center doesn't ask for the same packet again until more than twice `--max-latency` has passed, even if it has a new parent.
+- A latecomer asks for a packet that was sent before it arrived only once a child has asked it for that packet. That holds from then on, even if the child goes.
+- A request is one message for each stripe, and is delayed and lost like any other. It uses no capacity, and doesn't break a child's silence. One from a center that isn't a child is ignored.
+- A parent answers requests as they arrive, earliest packet first, until its allowance is spent. It skips any packet that it lacks or whose deadline has passed, and what it leaves out has to be asked for again.
+- A resent packet is played or late by its original deadline. A relay passes its first copy to every child, and that uses none of its allowance.
+- Asking and resending go on, at the same beats, after the lecture ends and until the last deadline. The trees stay as they were when it ended.
+- `repaired` counts the packets that a classroom attended and played whose first copy had been resent, by its parent or further up. `resent` counts those that the center itself resent, whether or not they arrived.
+- "Classrooms with no gap" is out of those that attended any packet. A late packet is a gap.
+- `--delay` is at most 60s, even if N is 0. That limit is checked after the other four.
