@@ -28,7 +28,7 @@ pub fn Center.new(id: NodeId, assigned: Stripe, capacity: Strength, schedule: Sc
   claim result.relay.id == id and result.relay.stripe == assigned
   claim result.relay.capacity == capacity and result.playback.schedule == schedule
   claim every uplink in result.uplinks { uplink.link is :resting }
-  claim every fates in result.playback.fates { not fates.has(:played) }
+  claim every fates in result.playback.fates { not fates.has(:played) and not fates.has(:repaired) }
 
   Center {
     relay: Relay.new(id, assigned, capacity),
@@ -69,17 +69,19 @@ pub fn Center.receive(edit self, envelope: Envelope, now: Duration) -> List<Enve
   claim if envelope.stripe != @relay.stripe { @relay == old @relay }
 
   // The first copy of a packet in the assigned stripe goes to each child, and no other is uploaded.
-  claim if envelope.message is :down(:packet(number)) {
+  claim if envelope.message is :down(:packet(number, route)) {
     is_new = old @playback.fates[envelope.stripe][number] == :missing
     if is_new and envelope.stripe == @relay.stripe {
       result.size == @relay.children.size and every at, sent in result {
-        sent.to == @relay.children[at].id and sent.message == envelope.message
+        sent.to == @relay.children[at].id
+          and sent.message
+            == :down(:packet(number, if route == :live { :live } else { :resent_above }))
       }
     } else {
       result.is_empty()
     }
   } else {
-    every sent in result { sent.message is not :down(:packet(_)) }
+    every sent in result { sent.message is not :down(:packet(_, _)) }
   }
 
   // An advert that names this center as an ancestor never wins it a parent, or keeps one.
@@ -128,7 +130,7 @@ pub fn Center.receive(edit self, envelope: Envelope, now: Duration) -> List<Enve
   claim if @uplinks[envelope.stripe].link is :attached(parent) {
     before = (old @uplinks)[envelope.stripe]
     is_heard = match envelope.message {
-      :down(:packet(_)) => envelope.from == parent.id
+      :down(:packet(_, _)) => envelope.from == parent.id
       :down(:advert(ticket, _, _)) => before.is_current(envelope.from, ticket)
       else => false
     }
@@ -174,9 +176,10 @@ pub fn Center.receive(edit self, envelope: Envelope, now: Duration) -> List<Enve
   claim every stripe, fates in @playback.fates {
     every number, fate in fates {
       was = (old @playback.fates)[stripe][number]
-      is_this_packet = stripe == envelope.stripe and envelope.message == :down(:packet(number))
+      is_this_packet =
+        stripe == envelope.stripe and envelope.message is :down(:packet(came, _)) and came == number
       is_in_time = was == :missing and is_this_packet and now <= @playback.schedule.deadline(number)
-      (fate == :played) == (was == :played or is_in_time)
+      (fate is :played | :repaired) == (was is :played | :repaired or is_in_time)
     }
   }
 
@@ -184,9 +187,17 @@ pub fn Center.receive(edit self, envelope: Envelope, now: Duration) -> List<Enve
   claim every stripe, fates in @playback.fates {
     every number, fate in fates {
       was = (old @playback.fates)[stripe][number]
-      is_this_packet = stripe == envelope.stripe and envelope.message == :down(:packet(number))
+      is_this_packet =
+        stripe == envelope.stripe and envelope.message is :down(:packet(came, _)) and came == number
       if was == :missing and is_this_packet { fate != :missing } else { fate == was }
     }
+  }
+
+  // A packet counts as repaired exactly if its first copy is in time, and had been resent.
+  claim if envelope.message is :down(:packet(number, route))
+      and old @playback.fates[envelope.stripe][number] == :missing {
+    (@playback.fates[envelope.stripe][number] == :repaired)
+      == (route != :live and now <= @playback.schedule.deadline(number))
   }
 
   Envelope { from, stripe, message, .. } = envelope
@@ -203,10 +214,14 @@ pub fn Center.receive(edit self, envelope: Envelope, now: Duration) -> List<Enve
     :down(:turn_away(ticket, instead)) =>
       @uplinks[stripe].hear_turn_away(from, ticket, instead, now)
     :down(:displace(ticket, by, _)) => @uplinks[stripe].hear_displace(from, ticket, by, now)
-    :down(:packet(number)) => {
+    :down(:packet(number, route)) => {
       @uplinks[stripe].hear_packet(from, now)
-      is_first_copy = @playback.receive(stripe, number, now)
-      if is_first_copy and stripe == @relay.stripe { @relay.forward(number) } else { [] }
+      is_first_copy = @playback.receive(stripe, number, route, now)
+      if is_first_copy and stripe == @relay.stripe {
+        @relay.forward(number, route.passed_on())
+      } else {
+        []
+      }
     }
   }
 }
@@ -215,7 +230,7 @@ pub fn Center.receive(edit self, envelope: Envelope, now: Duration) -> List<Enve
 pub fn Center.tick(edit self, timing: Timing, now: Duration) -> List<Envelope> {
   claim is_parent_only_in(@relay.stripe, result)
   claim every sent in result { sent.from == @relay.id }
-  claim every sent in result { sent.message is not :down(:packet(_)) }
+  claim every sent in result { sent.message is not :down(:packet(_, _)) }
   claim @playback == old @playback
   claim advertises_only(line_down_to(old self), result)
 

@@ -1,4 +1,4 @@
-import ./protocol { Displaced, ToChild, ToParent }
+import ./protocol { Displaced, Route, ToChild, ToParent }
 
 const two_stripes = Schedule { stripes: 2, packets: 10, playback_delay: 1s }
 const timing = Timing { round_trip: 100ms }
@@ -25,10 +25,18 @@ fn relaying_center() -> Center {
 
 test "a center plays every stripe, and passes on the first copy of its own" {
   var center = relaying_center()
-  expect center.receive(down(0, 7, 0, :packet(3)), 400ms).is_empty()
-  expect center.receive(down(0, 7, 1, :packet(3)), 400ms) == [down(7, 8, 1, :packet(3))]
-  expect center.receive(down(5, 7, 1, :packet(3)), 450ms).is_empty()
+  expect center.receive(down(0, 7, 0, :packet(3, :live)), 400ms).is_empty()
+  expect center.receive(down(0, 7, 1, :packet(3, :live)), 400ms)
+    == [down(7, 8, 1, :packet(3, :live))]
+  expect center.receive(down(5, 7, 1, :packet(3, :live)), 450ms).is_empty()
   expect center.playback.stripes_played(3) == 2
+}
+
+test "a center passes on a resent packet as one that was resent further up" {
+  var center = relaying_center()
+  expect center.receive(down(0, 7, 1, :packet(3, each(Route.resent, :resent_above))), 400ms)
+    == [down(7, 8, 1, :packet(3, :resent_above))]
+  expect center.playback.fates[1][3] == :repaired
 }
 
 test "a center takes no child in another stripe" {
@@ -40,7 +48,7 @@ test "a center takes no child in another stripe" {
 test "a center stops feeding a child that says goodbye" {
   var center = relaying_center()
   expect center.receive(up(8, 7, 1, :leave(4)), 0s).is_empty()
-  expect center.receive(down(0, 7, 1, :packet(0)), 10ms).is_empty()
+  expect center.receive(down(0, 7, 1, :packet(0, :live)), 10ms).is_empty()
 }
 
 test "a center reports an opening only in its own stripe" {
@@ -69,7 +77,7 @@ test "a center keeps a silent child up to the limit, and no longer" {
 test "a center keeps a parent whose packets arrive, even if its adverts are lost" {
   var center = relaying_center()
   stripe = each(0, 1)
-  _ = center.receive(down(0, 7, stripe, :packet(8)), 850ms)
+  _ = center.receive(down(0, 7, stripe, :packet(8, :live)), 850ms)
   _ = center.tick(timing, 1750ms)
   expect center.uplinks[stripe].parent() == institute_id
   expect center.uplinks[1 - stripe].parent() is none
@@ -80,7 +88,7 @@ test "a center keeps a parent whose packets arrive, even if its adverts are lost
 
 test "a packet from another node doesn't keep a silent parent" {
   var center = relaying_center()
-  _ = center.receive(down(5, 7, 1, :packet(8)), 850ms)
+  _ = center.receive(down(5, 7, 1, :packet(8, :live)), 850ms)
   _ = center.tick(timing, 901ms)
   expect center.uplinks[1].parent() is none
 }
@@ -132,8 +140,8 @@ test "a loop that forms on stale ancestry is broken at the next beat" {
   expect a.uplinks[0].parent() == 2 and b.uplinks[0].parent() == 1
 
   // A packet goes around only once.
-  around = b.hear_all(a.hear_all([down(0, 1, 0, :packet(0))]))
-  expect around == [down(2, 1, 0, :packet(0))] and a.hear_all(around).is_empty()
+  around = b.hear_all(a.hear_all([down(0, 1, 0, :packet(0, :live))]))
+  expect around == [down(2, 1, 0, :packet(0, :live))] and a.hear_all(around).is_empty()
 
   expect b.hear_all(a.tick(timing, 0s)) == [up(2, 1, 0, :leave(2)), up(2, 0, 0, :ask(3, 2))]
   expect b.uplinks[0].parent() is none

@@ -26,7 +26,7 @@ pub fn Institute.new(stripes: Size, feeds: Strength) -> Institute {
 pub fn Institute.receive(edit self, envelope: Envelope, now: Duration) -> List<Envelope> {
   claim advertises_only([institute_id], result)
   claim every sent in result {
-    sent.from == institute_id and sent.message is not :down(:packet(_))
+    sent.from == institute_id and sent.message is not :down(:packet(_, _))
   }
 
   // The relay for that stripe answers each request.
@@ -43,7 +43,7 @@ pub fn Institute.receive(edit self, envelope: Envelope, now: Duration) -> List<E
 pub fn Institute.tick(edit self, timing: Timing, now: Duration) -> List<Envelope> {
   claim advertises_only([institute_id], result)
   claim every sent in result {
-    sent.from == institute_id and sent.message is not :down(:packet(_))
+    sent.from == institute_id and sent.message is not :down(:packet(_, _))
   }
 
   // It keeps each child until that one has been silent for too long, and no longer.
@@ -60,7 +60,7 @@ pub fn Institute.tick(edit self, timing: Timing, now: Duration) -> List<Envelope
 // Sends the packet with this number in every stripe.
 pub fn Institute.broadcast(self, number: PacketNumber) -> List<Envelope> {
   claim every sent in result {
-    sent.from == institute_id and sent.message == :down(:packet(number))
+    sent.from == institute_id and sent.message == :down(:packet(number, :live))
   }
 
   claim every stripe in 0..@relays.size {
@@ -69,5 +69,5 @@ pub fn Institute.broadcast(self, number: PacketNumber) -> List<Envelope> {
 
   claim every sent in result { sent.stripe < @relays.size }
 
-  @relays.flat_map(relay => relay.forward(number))
+  @relays.flat_map(relay => relay.forward(number, :live))
 }

@@ -1,7 +1,11 @@
 // A classroom's record of which packets came in time to be played.
+import ./protocol { Route }
 import ./schedule { PacketNumber, Schedule, Stripe }
 
-pub type Fate = missing | played | late
+// A packet that's repaired is played too, but its first copy had been resent.
+pub type Fate = missing | played | repaired | late
+
+pub fn Fate.is_played(self) -> Bool { self is :played | :repaired }
 
 pub type Playback {
   pub readonly schedule: Schedule,
@@ -23,13 +27,20 @@ pub fn Playback.new(schedule: Schedule) -> Playback {
 }
 
 // Records a packet's arrival, and returns whether this is its first copy.
-pub fn Playback.receive(edit self, stripe: Stripe, number: PacketNumber, now: Duration) -> Bool {
+pub fn Playback.receive(
+  edit self,
+  stripe: Stripe,
+  number: PacketNumber,
+  route: Route,
+  now: Duration,
+) -> Bool {
   require stripe < @fates.size and number < @fates[stripe].size
   claim result == (old @fates[stripe][number] == :missing)
 
   // The first copy settles a packet's fate, and no other packet's.
   claim if result {
-    @fates[stripe][number] == if now <= @schedule.deadline(number) { Fate.played } else { :late }
+    in_time = if route == :live { Fate.played } else { :repaired }
+    @fates[stripe][number] == if now <= @schedule.deadline(number) { in_time } else { :late }
   }
 
   claim if not result { @fates == old @fates }
@@ -41,11 +52,16 @@ pub fn Playback.receive(edit self, stripe: Stripe, number: PacketNumber, now: Du
   }
 
   if @fates[stripe][number] != :missing { return false }
-  @fates[stripe][number] = if now <= @schedule.deadline(number) { :played } else { :late }
+  @fates[stripe][number] = match route {
+    _ if now > @schedule.deadline(number) => :late
+    :live => :played
+    :resent | :resent_above => :repaired
+  }
+
   true
 }
 
 // How many stripes of one moment of the lecture came in time.
 pub fn Playback.stripes_played(self, number: PacketNumber) -> Int {
-  @fates.count(stripe => stripe[number] == :played)
+  @fates.count(stripe => stripe[number].is_played())
 }

@@ -36,7 +36,15 @@ pub type ToChild =
   | turn_away(ticket: Ticket, instead: NodeId?)
   // Takes a place back for a stronger center, which is the one to try next.
   | displace(ticket: Ticket, by: NodeId, owed: Displaced?)
-  | packet(number: PacketNumber)
+  | packet(number: PacketNumber, route: Route)
+
+// Whether a copy of a packet was resent: not at all, by its sender, or by a node above that one.
+pub type Route = live | resent | resent_above
+
+// The route of the copies that a relay makes of this one for its children.
+pub fn Route.passed_on(self) -> Route {
+  if self == :live { :live } else { :resent_above }
+}
 
 // Whether each advert among these messages has this ancestry.
 pub spec fn advertises_only(ancestry: [NodeId], sent: [Envelope]) -> Bool {

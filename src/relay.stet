@@ -3,7 +3,7 @@
 // A Relay doesn't know where it hangs in the tree, so its owner passes in the ancestry to
 // advertise.
 import ./protocol {
-  Displaced, Envelope, NodeId, Strength, Ticket, Timing, ToChild, ToParent, institute_id,
+  Displaced, Envelope, NodeId, Route, Strength, Ticket, Timing, ToChild, ToParent, institute_id,
 }
 import ./schedule { PacketNumber, Stripe }
 
@@ -273,8 +273,8 @@ pub fn Relay.tick(edit self, ancestry: [NodeId], timing: Timing, now: Duration) 
   @children.map(child => @advert(child, ancestry))
 }
 
-pub fn Relay.forward(self, number: PacketNumber) -> List<Envelope> {
-  @children.map(child => @send(child.id, :packet(number)))
+pub fn Relay.forward(self, number: PacketNumber, route: Route) -> List<Envelope> {
+  @children.map(child => @send(child.id, :packet(number, route)))
 }
 
 pub fn Relay.goodbyes(self) -> List<Envelope> {

@@ -26,7 +26,7 @@ test "seekers get places until the capacity is reached" {
   expect relay.opening() == 0
   expect relay.hear(6, :ask(1, 0)) == [down(6, :advert(1, rooted, none))]
   expect relay.hear(7, :ask(1, 0)) == [down(7, :turn_away(1, none))]
-  expect relay.forward(9) == [down(5, :packet(9)), down(6, :packet(9))]
+  expect relay.forward(9, :live) == [down(5, :packet(9, :live)), down(6, :packet(9, :live))]
 }
 
 test "a relay with no capacity has no opening" {

@@ -104,7 +104,7 @@ test "in a storm, each printed row agrees with the traffic" (school: School, sto
   plan.schedule.packets = each(30, 31, 70)  // A mark is one packet, two or three.
   var arrivals = Arrivals()
   ended = simulation.run_watched(plan, delivery => {
-    if delivery.envelope.message is :down(:packet(number)) {
+    if delivery.envelope.message is :down(:packet(number, _)) {
       _ = arrivals.get_or_insert(
         (delivery.envelope.to, delivery.envelope.stripe, number),
         delivery.at,

@@ -37,7 +37,7 @@ spec fn keeps_to_stripes(plan: Plan, sent: [Envelope]) -> Bool {
 // Whether no packet goes out in more copies than its sender can upload.
 spec fn keeps_to_capacities(plan: Plan, sent: [Envelope]) -> Bool {
   every envelope in sent {
-    if envelope.message is :down(:packet(_)) {
+    if envelope.message is :down(:packet(_, _)) {
       copies = sent.count(other => other.stripe == envelope.stripe)
       if envelope.from == institute_id {
         copies <= plan.feeds
@@ -80,7 +80,7 @@ pub fn run_watched(plan: Plan, watch: fn(Delivery)) -> Simulation {
 
   // The trees stay as they were when the lecture ended, and the last packets run down them.
   while simulation.network.next(none) is some(delivery) {
-    if delivery.envelope.message is :down(:packet(_)) { simulation.deliver(delivery, watch) }
+    if delivery.envelope.message is :down(:packet(_, _)) { simulation.deliver(delivery, watch) }
   }
 
   simulation

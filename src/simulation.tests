@@ -98,9 +98,9 @@ test "each message of a tiny lecture arrives one latency after its cause" {
   expect heard.sorted_by(((at, message)) => (at, "{message}")) == [
     (30ms, :up(:ask(1, 0))),
     (60ms, :down(:advert(1, [0], none))),
-    (130ms, :down(:packet(1))),
+    (130ms, :down(:packet(1, :live))),
     (230ms, :down(:advert(1, [0], none))),
-    (230ms, :down(:packet(2))),
+    (230ms, :down(:packet(2, :live))),
     (230ms, :up(:report(1, none))),
     (280ms, :up(:leave(1))),
   ]
@@ -308,7 +308,7 @@ test "in a storm, the traffic keeps the rules and agrees with what's played" (
       expect ancestry.last() == from and Set.of(ancestry).size == ancestry.size
     }
 
-    if message is :down(:packet(number)) {
+    if message is :down(:packet(number, _)) {
       // A packet leaves the institute on schedule, and leaves a relay as soon as it gets there.
       sent = if from == institute_id { 100ms * number } else { earliest[(from, stripe, number)] }
       expect plan.conditions.min_latency <= delivery.at - sent <= plan.conditions.max_latency

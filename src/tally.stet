@@ -16,16 +16,20 @@ pub spec fn stripes_with(fate: Fate, playback: Playback, number: Int) -> Int {
   playback.fates.count(stripe => stripe.get(number) == fate)
 }
 
+// How many were played, whether or not they had been resent.
+pub spec fn stripes_in_time(playback: Playback, number: Int) -> Int {
+  playback.fates.count(stripe => stripe.get(number) is some(:played | :repaired))
+}
+
 pub fn Tally.of(room: Classroom, playback: Playback) -> Tally {
   spec numbers = attended(room, playback.schedule, 0, playback.schedule.packets)
-  claim result.in_time.size == numbers.size and every at, number in numbers {
-    result.in_time[at] == stripes_with(:played, playback, number)
-  }
+  claim result.in_time.size == numbers.size
+    and every at, number in numbers { result.in_time[at] == stripes_in_time(playback, number) }
 
   claim result.late == numbers.sum(number => stripes_with(:late, playback, number))
   claim result.missing == numbers.sum(number => stripes_with(:missing, playback, number))
   claim every stripe, fates in playback.fates {
-    result.gaps.has(stripe) == any number in numbers { fates[number] != :played }
+    result.gaps.has(stripe) == any number in numbers { fates[number] is :late | :missing }
   }
 
   // Each packet counts exactly once, so none that's late can also count as played.
@@ -40,7 +44,7 @@ pub fn Tally.of(room: Classroom, playback: Playback) -> Tally {
     late: watched.sum(number => playback.fates.count(stripe => stripe[number] == :late)),
     missing: watched.sum(number => playback.fates.count(stripe => stripe[number] == :missing)),
     gaps: stripes.filter(
-      stripe => watched.any(number => playback.fates[stripe][number] != :played)
+      stripe => watched.any(number => not playback.fates[stripe][number].is_played())
     ),
   }
 }
@@ -56,13 +60,13 @@ pub fn fewest_played(
   require first <= end <= playback.schedule.packets
   claim every number in first..end {
     if room.attends(playback.schedule, number) {
-      result is some(fewest) and fewest <= stripes_with(:played, playback, number)
+      result is some(fewest) and fewest <= stripes_in_time(playback, number)
     }
   }
 
   claim if result is some(fewest) {
     any number in first..end {
-      room.attends(playback.schedule, number) and fewest == stripes_with(:played, playback, number)
+      room.attends(playback.schedule, number) and fewest == stripes_in_time(playback, number)
     }
   }
 
@@ -72,7 +76,7 @@ pub fn fewest_played(
     if room.attends(playback.schedule, number) { watched.has(number) }
   }
 
-  prove every at, number in watched { in_time[at] == stripes_with(:played, playback, number) }
+  prove every at, number in watched { in_time[at] == stripes_in_time(playback, number) }
   in_time.min()
 }
 
@@ -95,7 +99,7 @@ fn attended(
 
 proof fn each_has_one_fate(playback: Playback, numbers: [PacketNumber]) {
   require every number in numbers { number < playback.schedule.packets }
-  claim numbers.sum(number => stripes_with(:played, playback, number))
+  claim numbers.sum(number => stripes_in_time(playback, number))
       + numbers.sum(number => stripes_with(:late, playback, number))
       + numbers.sum(number => stripes_with(:missing, playback, number))
     == playback.schedule.stripes * numbers.size

@@ -5,8 +5,8 @@ import ./plan { Departure }
 fn patchy() -> Playback {
   var playback = Playback.new(Schedule { stripes: 2, packets: 6, playback_delay: 100ms })
   for number in 0..6 {
-    _ = playback.receive(0, number, if number is 1 | 4 { 1h } else { 0s })
-    if number != 4 { _ = playback.receive(1, number, 0s) }
+    _ = playback.receive(0, number, :live, if number is 1 | 4 { 1h } else { 0s })
+    if number != 4 { _ = playback.receive(1, number, :live, 0s) }
   }
 
   playback
