@@ -1,7 +1,7 @@
 // A classroom: a child in every stripe's tree, and a parent in just one. It learns about other
 // nodes only from the messages that it's given, and acts only by the ones that it returns.
 import ./playback { Fate, Playback }
-import ./protocol { Envelope, NodeId, Strength, Timing, advertises_only, institute_id }
+import ./protocol { Envelope, NodeId, Strength, Timing, advertises_only, institute_id, resends }
 import ./relay { Relay }
 import ./schedule { Schedule, Stripe }
 import ./uplink { Uplink }
@@ -21,17 +21,25 @@ pub type Center {
     @relay.id == old @relay.id
       and @relay.stripe == old @relay.stripe
       and @relay.capacity == old @relay.capacity
+      and @relay.allowance == old @relay.allowance
   }
 
-pub fn Center.new(id: NodeId, assigned: Stripe, capacity: Strength, schedule: Schedule) -> Center {
+pub fn Center.new(
+  id: NodeId,
+  assigned: Stripe,
+  capacity: Strength,
+  schedule: Schedule,
+  allowance: Size = 0,
+) -> Center {
   require assigned < schedule.stripes
   claim result.relay.id == id and result.relay.stripe == assigned
   claim result.relay.capacity == capacity and result.playback.schedule == schedule
+  claim result.relay.allowance == allowance and result.relay.resent == 0
   claim every uplink in result.uplinks { uplink.link is :resting }
   claim every fates in result.playback.fates { not fates.has(:played) and not fates.has(:repaired) }
 
   Center {
-    relay: Relay.new(id, assigned, capacity),
+    relay: Relay.new(id, assigned, capacity, allowance),
     uplinks: List.filled_by(schedule.stripes, stripe => {
       Uplink.new(id, stripe, if stripe == assigned { capacity } else { 0 })
     }),
@@ -68,7 +76,8 @@ pub fn Center.receive(edit self, envelope: Envelope, now: Duration) -> List<Enve
 
   claim if envelope.stripe != @relay.stripe { @relay == old @relay }
 
-  // The first copy of a packet in the assigned stripe goes to each child, and no other is uploaded.
+  // The first copy of a packet in the assigned stripe goes to each child. No other is uploaded,
+  // unless it's asked for.
   claim if envelope.message is :down(:packet(number, route)) {
     is_new = old @playback.fates[envelope.stripe][number] == :missing
     if is_new and envelope.stripe == @relay.stripe {
@@ -80,8 +89,32 @@ pub fn Center.receive(edit self, envelope: Envelope, now: Duration) -> List<Enve
     } else {
       result.is_empty()
     }
-  } else {
+  } else if envelope.message is not :repair(_) {
     every sent in result { sent.message is not :down(:packet(_, _)) }
+  }
+
+  // Its own child, in the assigned stripe, gets the first of the packets that it asks for which are
+  // here and could still be played, until the allowance is spent. Nobody else gets any.
+  claim if envelope.message is :repair(numbers) {
+    if envelope.stripe == @relay.stripe and @relay.feeds(envelope.from) {
+      held = numbers.filter(number => {
+        @playback.fates[envelope.stripe].get(number) is some(:played | :repaired | :late)
+          and now <= @playback.schedule.deadline(number)
+      })
+
+      resends(held[..min(held.size, @relay.allowance - old @relay.spent)], envelope, result)
+    } else {
+      result.is_empty()
+    }
+  }
+
+  // What it resends is counted, and taken from its allowance. Nothing else is.
+  spec resent = if envelope.message is :repair(_) { result.size } else { 0 }
+  claim @relay.spent == old @relay.spent + resent and @relay.resent == old @relay.resent + resent
+
+  // A request for packets doesn't break a child's silence, or change anyone's place.
+  claim if envelope.message is :repair(_) {
+    @relay.children == old @relay.children and @relay.kept == old @relay.kept
   }
 
   // An advert that names this center as an ancestor never wins it a parent, or keeps one.
@@ -209,7 +242,9 @@ pub fn Center.receive(edit self, envelope: Envelope, now: Duration) -> List<Enve
   match message {
     :up(request) if stripe == @relay.stripe =>
       @relay.receive(from, request, @uplinks[stripe].ancestry(), now)
-    :up(_) => []
+    :repair(numbers) if stripe == @relay.stripe =>
+      @relay.resend(from, numbers.filter(number => @playback.can_resend(stripe, number, now)))
+    :up(_) | :repair(_) => []
     :down(:advert(ticket, ancestry, _)) => @uplinks[stripe].hear_advert(from, ticket, ancestry, now)
     :down(:turn_away(ticket, instead)) =>
       @uplinks[stripe].hear_turn_away(from, ticket, instead, now)
@@ -232,6 +267,7 @@ pub fn Center.tick(edit self, timing: Timing, now: Duration) -> List<Envelope> {
   claim every sent in result { sent.from == @relay.id }
   claim every sent in result { sent.message is not :down(:packet(_, _)) }
   claim @playback == old @playback
+  claim @relay.spent == old @relay.spent and @relay.resent == old @relay.resent
   claim advertises_only(line_down_to(old self), result)
 
   // Time passing can cost a center a parent, but can't give it one or change an ancestry.

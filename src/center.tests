@@ -11,9 +11,13 @@ fn down(from: NodeId, to: NodeId, stripe: Stripe, take message: ToChild) -> Enve
   Envelope { from, to, stripe, message: :down(message) }
 }
 
+fn request(from: NodeId, to: NodeId, stripe: Stripe, take numbers: List<Size>) -> Envelope {
+  Envelope { from, to, stripe, message: :repair(numbers) }
+}
+
 // Center 7, which relays stripe 1 to center 8, and gets both stripes from the institute.
-fn relaying_center() -> Center {
-  var center = Center.new(7, 1, 3, two_stripes)
+fn relaying_center(allowance: Size = 0) -> Center {
+  var center = Center.new(7, 1, 3, two_stripes, allowance)
   expect center.tick(timing, 0s) == [up(7, 0, 0, :ask(1, 0)), up(7, 0, 1, :ask(1, 3))]
   for stripe in 0..2 {
     expect center.receive(down(0, 7, stripe, :advert(1, [0], none)), 0s).is_empty()
@@ -145,4 +149,41 @@ test "a loop that forms on stale ancestry is broken at the next beat" {
 
   expect b.hear_all(a.tick(timing, 0s)) == [up(2, 1, 0, :leave(2)), up(2, 0, 0, :ask(3, 2))]
   expect b.uplinks[0].parent() is none
+}
+
+// A relaying center that has packets 0, 1, 3, 4 and 5 of both stripes.
+fn stocked_center(allowance: Size) -> Center {
+  var center = relaying_center(allowance)
+  for stripe in 0..2 {
+    for number in [0, 1, 3, 4, 5] {
+      _ = center.receive(down(0, 7, stripe, :packet(number, :live)), 550ms)
+    }
+  }
+
+  center
+}
+
+test "a center resends the earliest packets that it holds and aren't past due, up to its allowance" {
+  var center = stocked_center(3)
+  expect center.receive(request(8, 7, 1, [0, 1, 2, 3]), 1.1s)
+    == [down(7, 8, 1, :packet(1, :resent)), down(7, 8, 1, :packet(3, :resent))]
+  expect center.receive(request(8, 7, 1, [4, 5]), 1.1s) == [down(7, 8, 1, :packet(4, :resent))]
+  expect center.receive(request(8, 7, 1, [5]), 1.1s).is_empty()
+
+  // It still passes on a first copy.
+  expect center.receive(down(0, 7, 1, :packet(2, :resent)), 1.1s).size == 1
+  expect center.relay.resent == 3
+}
+
+test "a center resends nothing to a stranger, or in a stripe that it doesn't relay" {
+  var center = stocked_center(3)
+  (from, stripe) = each((9, 1), (8, 0))
+  expect center.receive(request(from, 7, stripe, [3]), 600ms).is_empty()
+}
+
+test "a request for packets doesn't break a child's silence" {
+  var center = stocked_center(3)
+  expect center.receive(request(8, 7, 1, [3]), 850ms).size == 1
+  _ = center.tick(timing, 901ms)
+  expect center.relay.children.is_empty()
 }

@@ -1,32 +1,76 @@
 // The source of the lecture, and the root of every stripe's tree.
-import ./protocol { Envelope, Strength, Timing, advertises_only, institute_id }
+import ./protocol { Envelope, Strength, Timing, advertises_only, institute_id, resends }
 import ./relay { Relay }
-import ./schedule { PacketNumber }
+import ./schedule { PacketNumber, Schedule, sent_at }
 
 pub type Institute {
-  pub readonly feeds: Strength,      // how many centers it can feed directly in each stripe
+  pub readonly feeds: Strength,  // how many centers it can feed directly in each stripe
+  pub readonly allowance: Size,  // how many packets it may resend in each stripe, at each beat
+  pub readonly schedule: Schedule,
   pub readonly relays: List<Relay>,  // by stripe
 }
   claim every stripe, relay in @relays {
-    relay.id == institute_id and relay.stripe == stripe and relay.capacity == @feeds
+    relay.id == institute_id
+      and relay.stripe == stripe
+      and relay.capacity == @feeds
+      and relay.allowance == @allowance
   }
   // It displaces nobody, so it has nobody to keep a place for.
   claim every relay in @relays { relay.kept.is_empty() }
   claim every method { @feeds == old @feeds and @relays.size == old @relays.size }
+  claim every method { @allowance == old @allowance and @schedule == old @schedule }
 
-pub fn Institute.new(stripes: Size, feeds: Strength) -> Institute {
-  claim result.feeds == feeds and result.relays.size == stripes
+pub fn Institute.new(schedule: Schedule, feeds: Strength, allowance: Size = 0) -> Institute {
+  claim result.feeds == feeds and result.relays.size == schedule.stripes
+  claim result.allowance == allowance and result.schedule == schedule
 
   Institute {
     feeds,
-    relays: List.filled_by(stripes, stripe => Relay.new(institute_id, stripe, feeds)),
+    allowance,
+    schedule,
+    relays: List.filled_by(
+      schedule.stripes,
+      stripe => Relay.new(institute_id, stripe, feeds, allowance),
+    ),
   }
 }
 
 pub fn Institute.receive(edit self, envelope: Envelope, now: Duration) -> List<Envelope> {
   claim advertises_only([institute_id], result)
-  claim every sent in result {
-    sent.from == institute_id and sent.message is not :down(:packet(_, _))
+  claim every sent in result { sent.from == institute_id }
+
+  // Its own child gets the first of the packets that it asks for which have been sent and could
+  // still be played, until that stripe's allowance is spent. No other message gets a packet.
+  claim if envelope.message is :repair(numbers) {
+    before = (old @relays)[envelope.stripe]
+    if before.feeds(envelope.from) {
+      held = numbers.filter(number => {
+        number < @schedule.packets and 100ms * number < now and now <= @schedule.deadline(number)
+      })
+
+      resends(held[..min(held.size, @allowance - before.spent)], envelope, result)
+    } else {
+      result.is_empty()
+    }
+  } else {
+    every sent in result { sent.message is not :down(:packet(_, _)) }
+  }
+
+  // What it resends is counted, and taken from that stripe's allowance. Nothing else is.
+  claim every stripe, before in old @relays {
+    resent = if stripe == envelope.stripe and envelope.message is :repair(_) {
+      result.size
+    } else {
+      0
+    }
+
+    @relays[stripe].spent == before.spent + resent
+      and @relays[stripe].resent == before.resent + resent
+  }
+
+  // A request for packets doesn't break a child's silence.
+  claim if envelope.message is :repair(_) {
+    every stripe, before in old @relays { @relays[stripe].children == before.children }
   }
 
   // The relay for that stripe answers each request.
@@ -35,8 +79,30 @@ pub fn Institute.receive(edit self, envelope: Envelope, now: Duration) -> List<E
     Relay.receive(_, envelope.from, asked, _, now) returned result
   }
 
-  :up(request) = envelope.message else panic("the institute is nobody's child")
-  @relays[envelope.stripe].receive(envelope.from, request, [institute_id], now)
+  Envelope { from, stripe, message, .. } = envelope
+  match message {
+    :up(request) => @relays[stripe].receive(from, request, [institute_id], now)
+    :repair(numbers) => {
+      held = numbers.filter(number => @can_resend(number, now))
+      @relays[stripe].resend(from, held)
+    }
+    :down(_) => panic("the institute is nobody's child")
+  }
+}
+
+// Whether a packet has been sent, and its deadline hasn't passed.
+fn Institute.can_resend(self, number: PacketNumber, now: Duration) -> Bool {
+  number < @schedule.packets and sent_at(number) < now <= @schedule.deadline(number)
+}
+
+// Call this once each beat, even after the lecture has ended.
+pub fn Institute.renew_allowance(edit self) {
+  claim every stripe, before in old @relays {
+    after = @relays[stripe]
+    after.spent == 0 and after.resent == before.resent and after.children == before.children
+  }
+
+  for edit relay in @relays { relay.renew_allowance() }
 }
 
 // Call this once each beat.
@@ -50,6 +116,10 @@ pub fn Institute.tick(edit self, timing: Timing, now: Duration) -> List<Envelope
   claim every stripe, before in old @relays {
     @relays[stripe].children
       == before.children.filter(child => now - child.heard_at <= 800ms + timing.round_trip)
+  }
+
+  claim every stripe, before in old @relays {
+    @relays[stripe].spent == before.spent and @relays[stripe].resent == before.resent
   }
 
   var sent = List<Envelope>()

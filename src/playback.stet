@@ -61,6 +61,11 @@ pub fn Playback.receive(
   true
 }
 
+// Whether a packet is here, and its deadline hasn't passed.
+pub fn Playback.can_resend(self, stripe: Stripe, number: PacketNumber, now: Duration) -> Bool {
+  @fates[stripe][number] != :missing and now <= @schedule.deadline(number)
+}
+
 // How many stripes of one moment of the lecture came in time.
 pub fn Playback.stripes_played(self, number: PacketNumber) -> Int {
   @fates.count(stripe => stripe[number].is_played())

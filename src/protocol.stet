@@ -14,7 +14,12 @@ pub type Ticket = Size
 
 pub data Envelope { from: NodeId, to: NodeId, stripe: Stripe, message: Message }
 
-pub type Message = up(ToParent) | down(ToChild)
+pub type Message =
+  | up(ToParent)
+  | down(ToChild)
+  // Asks a parent to resend these packets, which are listed earliest first. It has no bearing on
+  // the tree.
+  | repair(numbers: List<PacketNumber>)
 
 pub type ToParent =
   | ask(ticket: Ticket, strength: Strength)
@@ -50,6 +55,15 @@ pub fn Route.passed_on(self) -> Route {
 pub spec fn advertises_only(ancestry: [NodeId], sent: [Envelope]) -> Bool {
   every envelope in sent {
     if envelope.message is :down(:advert(_, advertised, _)) { advertised == ancestry }
+  }
+}
+
+// Whether these messages are just those packets, in order, resent to the sender of a request.
+pub spec fn resends(numbers: [PacketNumber], request: Envelope, sent: [Envelope]) -> Bool {
+  sent.size == numbers.size and every at, envelope in sent {
+    envelope.to == request.from
+      and envelope.stripe == request.stripe
+      and envelope.message == :down(:packet(numbers[at], :resent))
   }
 }
 

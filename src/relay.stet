@@ -26,6 +26,9 @@ pub type Relay {
   pub readonly id: NodeId,
   pub readonly stripe: Stripe,
   pub readonly capacity: Strength,
+  pub readonly allowance: Size,   // how many packets it may resend from one beat to the next
+  pub readonly spent: Size = 0,   // how many it has resent since the last beat
+  pub readonly resent: Size = 0,  // and how many in all
   pub readonly children: List<Child> = [],
   pub readonly kept: List<KeptPlace> = [],
   pub readonly last_owed: Ticket = 0,  // the latest of its own requests to have displaced a center
@@ -33,18 +36,21 @@ pub type Relay {
   last_referral: Size = 0,  // a position in children
 }
   claim @children.size + @kept.size <= @capacity
+  claim @spent <= @allowance
   // No child holds two places.
   claim every i in 0..@children.size {
     every j in 0..i { @children[i].id != @children[j].id }
   }
 
-pub fn Relay.new(id: NodeId, stripe: Stripe, capacity: Strength) -> Relay {
-  Relay { id, stripe, capacity }
+pub fn Relay.new(id: NodeId, stripe: Stripe, capacity: Strength, allowance: Size = 0) -> Relay {
+  Relay { id, stripe, capacity, allowance }
 }
 
 pub spec fn Relay.feeds(self, id: NodeId) -> Bool {
   any child in @children { child.id == id }
 }
+
+pub fn Relay.has_child(self, id: NodeId) -> Bool { @children.any(child => child.id == id) }
 
 fn Relay.has_free_place(self) -> Bool { @children.size + @kept.size < @capacity }
 
@@ -62,7 +68,7 @@ pub fn Relay.keep_place(edit self, center: Displaced, request: Ticket, now: Dura
 
   if request <= @last_owed { return }
   @last_owed = request
-  has_place = @keeps_place_for(center.id) or @children.any(child => child.id == center.id)
+  has_place = @keeps_place_for(center.id) or @has_child(center.id)
   if @has_free_place() and not has_place { @kept.push(KeptPlace { center, since: now }) }
 }
 
@@ -276,6 +282,18 @@ pub fn Relay.tick(edit self, ancestry: [NodeId], timing: Timing, now: Duration) 
 pub fn Relay.forward(self, number: PacketNumber, route: Route) -> List<Envelope> {
   @children.map(child => @send(child.id, :packet(number, route)))
 }
+
+// Sends a child as many of these packets as the allowance has room for, first to last. Its owner
+// passes only those that it holds and that could still be played.
+pub fn Relay.resend(edit self, to: NodeId, numbers: [PacketNumber]) -> List<Envelope> {
+  if not @has_child(to) { return [] }
+  chosen = numbers.first_items(@allowance - @spent)
+  @spent += chosen.size
+  @resent += chosen.size
+  chosen.map(number => @send(to, :packet(number, :resent)))
+}
+
+pub fn Relay.renew_allowance(edit self) { @spent = 0 }
 
 pub fn Relay.goodbyes(self) -> List<Envelope> {
   @children.map(child => @send(child.id, :turn_away(child.ticket, none)))

@@ -106,7 +106,7 @@ fn agenda(plan: Plan) -> List<(Duration, Event)> {
 fn Simulation.new(plan: Plan) -> Simulation {
   Simulation {
     plan,
-    institute: Institute.new(plan.schedule.stripes, plan.feeds),
+    institute: Institute.new(plan.schedule, plan.feeds),
     centers: List.filled_by(plan.classrooms.size, at => {
       room = plan.classrooms[at]
       Center.new(at + 1, room.stripe, room.capacity, plan.schedule)
