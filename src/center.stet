@@ -3,16 +3,20 @@
 import ./playback { Fate, Playback }
 import ./protocol { Envelope, NodeId, Strength, Timing, advertises_only, institute_id, resends }
 import ./relay { Relay }
+import ./requester { Requester }
 import ./schedule { Schedule, Stripe }
 import ./uplink { Uplink }
 
 pub type Center {
   pub readonly relay: Relay,
-  pub readonly uplinks: List<Uplink>,  // by stripe
+  pub readonly uplinks: List<Uplink>,        // by stripe
+  pub readonly requesters: List<Requester>,  // by stripe
   pub readonly playback: Playback,
 }
   claim @relay.stripe < @uplinks.size
   claim every stripe, uplink in @uplinks { uplink.stripe == stripe and uplink.center == @relay.id }
+  claim @requesters.size == @uplinks.size
+    and every stripe, requester in @requesters { requester.stripe == stripe }
   // It has no strength in the other trees, so it can't displace anyone there.
   claim every stripe, uplink in @uplinks {
     uplink.strength == if stripe == @relay.stripe { @relay.capacity } else { 0 }
@@ -30,6 +34,7 @@ pub fn Center.new(
   capacity: Strength,
   schedule: Schedule,
   allowance: Size = 0,
+  arrival: Duration = 0s,
 ) -> Center {
   require assigned < schedule.stripes
   claim result.relay.id == id and result.relay.stripe == assigned
@@ -43,6 +48,7 @@ pub fn Center.new(
     uplinks: List.filled_by(schedule.stripes, stripe => {
       Uplink.new(id, stripe, if stripe == assigned { capacity } else { 0 })
     }),
+    requesters: List.filled_by(schedule.stripes, stripe => Requester.new(stripe, arrival)),
     playback: Playback.new(schedule),
   }
 }
@@ -242,8 +248,10 @@ pub fn Center.receive(edit self, envelope: Envelope, now: Duration) -> List<Enve
   match message {
     :up(request) if stripe == @relay.stripe =>
       @relay.receive(from, request, @uplinks[stripe].ancestry(), now)
-    :repair(numbers) if stripe == @relay.stripe =>
+    :repair(numbers) if stripe == @relay.stripe => {
+      if @relay.has_child(from) { @requesters[stripe].hear_child(numbers) }
       @relay.resend(from, numbers.filter(number => @playback.can_resend(stripe, number, now)))
+    }
     :up(_) | :repair(_) => []
     :down(:advert(ticket, ancestry, _)) => @uplinks[stripe].hear_advert(from, ticket, ancestry, now)
     :down(:turn_away(ticket, instead)) =>
@@ -291,6 +299,22 @@ pub fn Center.tick(edit self, timing: Timing, now: Duration) -> List<Envelope> {
   for edit uplink in @uplinks {
     opening = if uplink.stripe == @relay.stripe { @relay.opening() } else { none }
     sent.append(uplink.tick(opening, timing, now))
+  }
+
+  sent
+}
+
+// Renews the allowance, and asks for what's overdue. Call this once each beat, after `tick`, and go
+// on after the lecture has ended.
+pub fn Center.tick_repair(edit self, timing: Timing, now: Duration) -> List<Envelope> {
+  @relay.renew_allowance()
+  var sent = List<Envelope>()
+  for stripe, uplink in @uplinks {
+    :attached(parent) = uplink.link else continue
+    numbers = @requesters[stripe].request(@playback, parent.ancestry.size, timing, now)
+    if not numbers.is_empty() {
+      sent.push(Envelope { from: @relay.id, to: parent.id, stripe, message: :repair(numbers) })
+    }
   }
 
   sent

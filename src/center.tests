@@ -187,3 +187,37 @@ test "a request for packets doesn't break a child's silence" {
   _ = center.tick(timing, 901ms)
   expect center.relay.children.is_empty()
 }
+
+test "a center's allowance is renewed at each beat, and isn't saved up" {
+  var center = stocked_center(2)
+  expect center.receive(request(8, 7, 1, [0]), 550ms).size == 1
+  _ = center.tick_repair(timing, 600ms)
+  expect center.receive(request(8, 7, 1, [1, 3, 4, 5]), 650ms).size == 2
+}
+
+test "a center asks its present parent in each stripe, going by the ancestry that it last took" {
+  var center = stocked_center(1)
+  _ = center.receive(down(0, 7, 0, :turn_away(1, 5)), 550ms)
+  expect center.tick_repair(timing, 600ms) == [request(7, 0, 1, [2])]
+
+  _ = center.receive(down(5, 7, 0, :advert(2, [0, 3, 4, 5], none)), 650ms)
+  expect center.tick_repair(timing, 800ms) == [request(7, 5, 0, [2]), request(7, 0, 1, [2, 6, 7])]
+
+  _ = center.receive(down(5, 7, 0, :advert(2, [0, 5], none)), 850ms)
+  expect center.tick_repair(timing, 1s).has(request(7, 5, 0, [2, 6, 7, 8]))
+}
+
+test "a latecomer asks for an earlier packet for its own child, and for nobody else" {
+  var center = Center.new(7, 1, 3, two_stripes, allowance: 1, arrival: 1s)
+  _ = center.tick(timing, 1s)
+  for stripe in 0..2 {
+    _ = center.receive(down(0, 7, stripe, :advert(1, [0], none)), 1s)
+  }
+
+  _ = center.receive(up(8, 7, 1, :ask(1, 0)), 1s)
+  for envelope in [request(8, 7, 1, [5]), request(9, 7, 1, [6]), request(8, 7, 0, [7])] {
+    expect center.receive(envelope, 1.1s).is_empty()
+  }
+
+  expect center.tick_repair(timing, 1.2s) == [request(7, 0, 1, [5])]
+}

@@ -73,6 +73,8 @@ pub const beat = 200ms
 // All that a node knows of the network: the longest that a message and its answer can take.
 pub data Timing { round_trip: Duration }
 
+pub fn Timing.max_latency(self) -> Duration { @round_trip / 2 }
+
 // How long a neighbor can be silent before it's taken for gone. This rides out three lost
 // heartbeats in a row.
 pub fn Timing.silence_limit(self) -> Duration {

@@ -19,6 +19,14 @@ pub fn sent_at(number: PacketNumber) -> Duration { packet_interval * number }
 
 pub fn Schedule.length(self) -> Duration { sent_at(@packets) }
 
+// How many packets of a stripe are sent before this time.
+pub fn Schedule.sent_before(self, time: Duration) -> Size {
+  claim result <= @packets
+  claim every number in 0..@packets { (number < result) == (number * 100_000 < time.micros()) }
+
+  time.micros().ceil_div(packet_interval.micros()).clamp(0, @packets)
+}
+
 // The last time at which a packet can arrive and still be played.
 pub fn Schedule.deadline(self, number: PacketNumber) -> Duration {
   // A Duration stops growing at about 36,000 years.
