@@ -46,3 +46,13 @@ pub fn stormy_plan(school: School, storm: Storm) -> Plan {
 
   plan
 }
+
+pub type Allowance = Int where 1 <= it <= 5
+
+// A storm in which packets are resent, and there's time for some of them to be played.
+pub fn repairing_plan(school: School, storm: Storm, allowance: Allowance) -> Plan {
+  var plan = stormy_plan(school, storm)
+  plan.schedule.playback_delay = 300ms + 8ms * Int(storm.delay)
+  plan.repair = allowance
+  plan
+}

@@ -10,7 +10,11 @@ pub data Plan {
   lead_in: Duration,            // how long before the lecture the nodes start
   conditions: Conditions,
   seed: u64,
+  repair: Size? = none,  // as --repair gives it
 }
+
+// How many packets a node may resend in a stripe, from one beat to the next.
+pub fn Plan.allowance(self) -> Size { @repair else 0 }
 
 pub data Classroom {
   capacity: Strength,

@@ -18,12 +18,14 @@ pub type Simulation {
     center.relay.id == at + 1
       and center.relay.capacity == @plan.classrooms[at].capacity
       and center.relay.stripe == @plan.classrooms[at].stripe
+      and center.relay.allowance == @plan.allowance()
       and center.playback.schedule == @plan.schedule
   }
   claim @institute.feeds == @plan.feeds and @institute.relays.size == @plan.schedule.stripes
+  claim @institute.allowance == @plan.allowance() and @institute.schedule == @plan.schedule
   claim every method { identical(@plan, old @plan) }
 
-type Event = tick | broadcast(PacketNumber) | leave(NodeId)
+type Event = tick | tick_repair | broadcast(PacketNumber) | leave(NodeId)
 
 // Whether each center that speaks as a parent does so in the stripe that it was assigned.
 spec fn keeps_to_stripes(plan: Plan, sent: [Envelope]) -> Bool {
@@ -34,10 +36,13 @@ spec fn keeps_to_stripes(plan: Plan, sent: [Envelope]) -> Bool {
   }
 }
 
-// Whether no packet goes out in more copies than its sender can upload.
+// Whether no packet goes out in more copies than its sender can upload. What's resent comes out of
+// the allowance instead.
 spec fn keeps_to_capacities(plan: Plan, sent: [Envelope]) -> Bool {
   every envelope in sent {
-    if envelope.message is :down(:packet(_, _)) {
+    if envelope.message is :down(:packet(_, :resent)) {
+      sent.size <= plan.allowance()
+    } else if envelope.message is :down(:packet(_, _)) {
       copies = sent.count(other => other.stripe == envelope.stripe)
       if envelope.from == institute_id {
         copies <= plan.feeds
@@ -76,13 +81,7 @@ pub fn run_watched(plan: Plan, watch: fn(Delivery)) -> Simulation {
     simulation.perform(event, now)
   }
 
-  simulation.deliver_until(plan.schedule.length(), watch)
-
-  // The trees stay as they were when the lecture ended, and the last packets run down them.
-  while simulation.network.next(none) is some(delivery) {
-    if delivery.envelope.message is :down(:packet(_, _)) { simulation.deliver(delivery, watch) }
-  }
-
+  simulation.deliver_until(none, watch)
   simulation
 }
 
@@ -92,6 +91,15 @@ fn agenda(plan: Plan) -> List<(Duration, Event)> {
   while now < plan.schedule.length() {
     events.push((now, :tick))
     now += beat
+  }
+
+  // The sort is stable, so at each beat the trees are tended first.
+  if plan.allowance() > 0 and plan.schedule.packets > 0 {
+    now = -plan.lead_in
+    while now <= plan.schedule.deadline(plan.schedule.packets - 1) {
+      events.push((now, :tick_repair))
+      now += beat
+    }
   }
 
   for at, room in plan.classrooms {
@@ -106,10 +114,11 @@ fn agenda(plan: Plan) -> List<(Duration, Event)> {
 fn Simulation.new(plan: Plan) -> Simulation {
   Simulation {
     plan,
-    institute: Institute.new(plan.schedule, plan.feeds),
+    institute: Institute.new(plan.schedule, plan.feeds, plan.allowance()),
     centers: List.filled_by(plan.classrooms.size, at => {
       room = plan.classrooms[at]
-      Center.new(at + 1, room.stripe, room.capacity, plan.schedule)
+      arrival = room.late_arrival else 0s
+      Center.new(at + 1, room.stripe, room.capacity, plan.schedule, plan.allowance(), arrival)
     }),
     network: Network.new(plan.conditions, plan.seed),
   }
@@ -126,16 +135,31 @@ fn Simulation.perform(edit self, event: Event, now: Duration) {
         if @is_present(id, now) { @network.send(@centers[id - 1].tick(timing, now), now) }
       }
     }
+    :tick_repair => {
+      timing = @plan.conditions.timing()
+      @institute.renew_allowance()
+      for id in 1..=@centers.size {
+        if @is_present(id, now) {
+          @network.send(@centers[id - 1].tick_repair(timing, now), now)
+        }
+      }
+    }
   }
 }
 
-fn Simulation.deliver_until(edit self, now: Duration, watch: fn(Delivery)) {
-  while @network.next(now) is some(delivery) { @deliver(delivery, watch) }
+fn Simulation.deliver_until(edit self, until: Duration?, watch: fn(Delivery)) {
+  while @network.next(until) is some(delivery) { @deliver(delivery, watch) }
 }
 
 fn Simulation.deliver(edit self, delivery: Delivery, watch: fn(Delivery)) {
   Delivery { at: now, envelope } = delivery
   if not @is_present(envelope.to, now) { return }
+
+  // The trees stay as they were when the lecture ended, and the last packets run down them.
+  if now > @plan.schedule.length() and envelope.message is not (:down(:packet(_, _)) | :repair(_)) {
+    return
+  }
+
   watch(delivery)
   replies = if envelope.to == institute_id {
     @institute.receive(envelope, now)
