@@ -20,6 +20,7 @@ fn main() -> u8 {
       and played.lead_in <= 24h
       and streams <= 500_000
       and streams * played.schedule.packets <= 1_000_000_000
+      and (played.repair is none or played.schedule.playback_delay <= 60s)
   }
 
   claim before report.describe(ended) { last simulation.run returned ran and identical(ended, ran) }

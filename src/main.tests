@@ -100,6 +100,26 @@ test "a run that's too large is refused for the first limit that it breaks" with
   })
 }
 
+test "with --repair, a delay of over a minute is refused, after the other limits" with scenarios {
+  with_tool(() => {
+    over = "--repair {each(0, 2)} --delay 60001ms"
+    expect run_command(over) == refusal("--delay: must be at most 60s with --repair")
+    expect run_command("{over} --crash 21=1s")
+      == refusal("--delay: must be at most 60s with --repair")
+    expect run_command("{over} --centers 2500 --stripes 4 --length 10000001ms")
+      == refusal("the run is too large: centers x stripes x packets must be at most 1,000,000,000")
+    expect run_command("--centers 1 --length 1s --delay 60001ms").exit_code == 0
+  })
+}
+
+test "--repair takes a whole number that fits in 32 bits" with scenarios {
+  with_tool(() => {
+    expect run_command("--centers 1 --length 1s --repair 4294967295").exit_code == 0
+    refused = run_command("--repair {each("4294967296", "-1", "1.5", "many")}")
+    expect refused.exit_code == 2 and refused.stderr.contains("--repair")
+  })
+}
+
 test "a day's lecture with a day's lead-in is allowed" with scenarios {
   with_tool(() => {
     expect run_command("--centers 1 --stripes 1 --length 24h --lead-in 24h") == CommandResult {

@@ -5,6 +5,7 @@ import ./plan { Departure, Manner, Plan, enroll }
 import ./schedule { Schedule, packet_interval }
 
 const max_duration = 24h
+const max_repair_delay = 60s
 const max_streams = 500_000        // A stream is one stripe, as one center receives it.
 const max_packets = 1_000_000_000  // in all the streams together
 
@@ -14,17 +15,18 @@ pub data Options {
   stripes: Factor = Whole { value: 3 },   // how many stripes the lecture is divided into
   // how many children centers 1, 2 and so on can feed; the list repeats
   capacity: Capacities = Capacities { pattern: [6, 4, 3] },
-  feeds: Count = 2,                    // how many centers the institute can feed in each stripe
-  length: Positive = 30s,              // how long the lecture lasts
-  delay: NotNegative = 1s,             // how long after it's sent a packet is played
-  lead_in: NotNegative = 5s,           // how long before the lecture the centers start
-  min_latency: Positive = 10ms,        // the least time that a message takes
-  max_latency: Positive = 60ms,        // the most time that a message takes
-  loss: Percent = 0.0,                 // the percentage of messages that are lost
+  feeds: Count = 2,  // how many centers the institute can feed in each stripe
+  length: Positive = 30s,  // how long the lecture lasts
+  delay: NotNegative = 1s,  // how long after it's sent a packet is played
+  lead_in: NotNegative = 5s,  // how long before the lecture the centers start
+  min_latency: Positive = 10ms,  // the least time that a message takes
+  max_latency: Positive = 60ms,  // the most time that a message takes
+  loss: Percent = 0.0,  // the percentage of messages that are lost
+  repair: u32?,  // how many packets a node may resend in a stripe, every 200ms
   arrive: List<(Count, NotNegative)>,  // a center is away until this time
-  crash: List<(Count, NotNegative)>,   // a center falls silent at this time
-  leave: List<(Count, NotNegative)>,   // a center says goodbye and goes at this time
-  seed: u64 = 1,                       // chooses the latencies and losses
+  crash: List<(Count, NotNegative)>,  // a center falls silent at this time
+  leave: List<(Count, NotNegative)>,  // a center says goodbye and goes at this time
+  seed: u64 = 1,  // chooses the latencies and losses
 } where min_latency <= max_latency, "--min-latency is above --max-latency"
 
 pub Options is cli.Cli {
@@ -32,6 +34,7 @@ pub Options is cli.Cli {
   stripes as "--stripes N",
   capacity as "--capacity N,N,...",
   loss as "--loss PERCENT",
+  repair as "--repair N",
   arrive as "--arrive CENTER=TIME",
   crash as "--crash CENTER=TIME",
   leave as "--leave CENTER=TIME"
@@ -92,6 +95,7 @@ pub fn Options.plan(self) -> Plan {
     result.feeds == @feeds
       and result.schedule.stripes == @stripes.value
       and result.schedule.playback_delay == @delay
+      and result.repair == @repair.map(allowance => Size(allowance))
   }
 
   // The length is rounded up to a whole packet.
@@ -104,6 +108,7 @@ pub fn Options.plan(self) -> Plan {
     and @lead_in <= 24h
     and @centers.value * @stripes.value <= 500_000
     and @centers.value * @stripes.value * @length.micros().ceil_div(100_000) <= 1_000_000_000
+    and (@repair is none or @delay <= 60s)
   claim if not is_within_limits { fails and enroll never called }
 
   // Apart from that, only a center's coming or going can be refused.
@@ -142,6 +147,7 @@ pub fn Options.plan(self) -> Plan {
     lead_in: @lead_in,
     conditions: Conditions { min_latency: @min_latency, max_latency: @max_latency, loss: @loss },
     seed: @seed,
+    repair: @repair.map(allowance => Size(allowance)),
   }
 }
 
@@ -161,6 +167,10 @@ fn Options.check_size(self) {
     fail Conflict {
       message: "the run is too large: centers x stripes x packets must be at most 1,000,000,000",
     }
+  }
+
+  if @repair is not none and @delay > max_repair_delay {
+    fail Conflict { message: "--delay: must be at most 60s with --repair" }
   }
 }
 

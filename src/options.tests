@@ -12,6 +12,7 @@ test "each option reaches its own part of the plan" {
     min_latency: 3ms,
     max_latency: 80ms,
     loss: 1.5,
+    repair: 7,
     arrive: [(2, 1s), (5, 500ms)],
     crash: [(5, 500ms)],
     leave: [(3, 2s)],
@@ -36,6 +37,7 @@ test "each option reaches its own part of the plan" {
     lead_in: 9s,
     conditions: Conditions { min_latency: 3ms, max_latency: 80ms, loss: 1.5 },
     seed: 42,
+    repair: 7,
   }
 }
 
@@ -46,6 +48,8 @@ test "a run that's exactly at a limit is allowed" {
     stripes: Whole { value: stripes },
     length,
     lead_in: 24h,
+    delay: 60s,
+    repair: 0,
     arrive: [],
     crash: [],
     leave: [],
