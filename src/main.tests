@@ -226,6 +226,226 @@ test "a displaced classroom keeps a stripe that it doesn't relay" with scenarios
   })
 }
 
+test "--repair 0 repairs nothing, and is reported in the new form" with scenarios {
+  with_tool(() => {
+    school = "--centers 2 --stripes 2 --capacity 1"
+    expect run_command("{school} {quick} --delay 2s --repair 0 --crash 1=1s") == CommandResult {
+      stdout: """
+        Trees at the end of the lecture, as parent (children/capacity) -> children
+
+        Stripe 1 reaches 1 of 1
+          institute (1/1) -> 2
+
+        Stripe 2 reaches 1 of 1
+          institute (1/1) -> 2
+
+        Stripes in time for playback, out of 2
+
+        center  relays  fewest  average  late  missing  repaired  resent  gaps in  timeline                        note
+             1       1       -        -     0        0         0       0  -        ..............................  crashed at 1s
+             2       2       1     1.70     0        9         0       0  1        ==========111111111===========
+
+        Each timeline mark is 100ms, and shows the fewest stripes in time.
+        = is all of them, + is more than 9, and . is away.
+
+        Resent by the institute: 0
+        Classrooms with no gap: 0 of 1
+
+        """,
+    }
+  })
+}
+
+test "an orphan that reattaches with time to spare loses nothing" with scenarios {
+  with_tool(() => {
+    school = "--centers 2 --stripes 2 --capacity 1"
+    expect run_command("{school} {quick} --delay 2s --repair 2 --crash 1=1700ms") == CommandResult {
+      stdout: """
+        Trees at the end of the lecture, as parent (children/capacity) -> children
+
+        Stripe 1 reaches 1 of 1
+          institute (1/1) -> 2
+
+        Stripe 2 reaches 1 of 1
+          institute (1/1) -> 2
+
+        Stripes in time for playback, out of 2
+
+        center  relays  fewest  average  late  missing  repaired  resent  gaps in  timeline                        note
+             1       1       -        -     0        0         0       0  -        ..............................  crashed at 1.7s
+             2       2       2     2.00     0        0        10       0  -        ==============================
+
+        Each timeline mark is 100ms, and shows the fewest stripes in time.
+        = is all of them, + is more than 9, and . is away.
+
+        Resent by the institute: 10
+        Classrooms with no gap: 1 of 1
+
+        """,
+    }
+  })
+}
+
+test "a small allowance leaves gaps, and what's resent further up counts as repaired"
+    with scenarios {
+  with_tool(() => {
+    school = "--centers 3 --stripes 1 --capacity 1,1,0"
+    expect run_command(
+      "{school} {quick} --delay 1500ms --repair 1 --arrive 2=0s --arrive 3=500ms --crash 1=1s"
+    )
+      == CommandResult {
+        stdout: """
+          Trees at the end of the lecture, as parent (children/capacity) -> children
+
+          Stripe 1 reaches 2 of 2
+            institute (1/1) -> 2
+              2 (1/1) -> 3
+
+          Stripes in time for playback, out of 1
+
+          center  relays  fewest  average  late  missing  repaired  resent  gaps in  timeline                        note
+               1       1       -        -     0        0         0       1  -        ..............................  crashed at 1s
+               2       1       0     0.93     0        2         8       2  1        ===============0=0============  arrived at 0s
+               3       1       0     0.92     0        2         9       0  1        .....==========0=0============  arrived at 500ms
+
+          Each timeline mark is 100ms, and shows the fewest stripes in time.
+          = is all of them, + is more than 9, and . is away.
+
+          Resent by the institute: 7
+          Classrooms with no gap: 0 of 2
+
+          """,
+      }
+  })
+}
+
+test "a resent packet is late by its original deadline, and that's a gap" with scenarios {
+  with_tool(() => {
+    school = "--centers 2 --stripes 2 --capacity 1"
+    network = "--feeds 1 --length 3s --lead-in 950ms --min-latency 10ms --max-latency 10ms"
+    expect run_command("{school} {network} --delay 965ms --repair 20 --crash 1=1s")
+      == CommandResult {
+        stdout: """
+          Trees at the end of the lecture, as parent (children/capacity) -> children
+
+          Stripe 1 reaches 1 of 1
+            institute (1/1) -> 2
+
+          Stripe 2 reaches 1 of 1
+            institute (1/1) -> 2
+
+          Stripes in time for playback, out of 2
+
+          center  relays  fewest  average  late  missing  repaired  resent  gaps in  timeline                        note
+               1       1       2     2.00     0        0         0       0  -        =.............................  crashed at 1s
+               2       2       1     1.93     1        1         7       0  1        ==========11==================
+
+          Each timeline mark is 100ms, and shows the fewest stripes in time.
+          = is all of them, + is more than 9, and . is away.
+
+          Resent by the institute: 8
+          Classrooms with no gap: 1 of 2
+
+          """,
+      }
+  })
+}
+
+test "a latecomer fetches the packets from before it arrived that its child asks for"
+    with scenarios {
+  with_tool(() => {
+    school = "--centers 3 --stripes 1 --capacity 1,0,2"
+    network = "--feeds 1 --length 3s --lead-in 950ms --min-latency 10ms --max-latency 10ms"
+    expect run_command("{school} {network} --delay 2s --repair 20 --arrive 3=1500ms --crash 1=1s")
+      == CommandResult {
+        stdout: """
+          Trees at the end of the lecture, as parent (children/capacity) -> children
+
+          Stripe 1 reaches 2 of 2
+            institute (1/1) -> 3
+              3 (1/2) -> 2
+
+          Stripes in time for playback, out of 1
+
+          center  relays  fewest  average  late  missing  repaired  resent  gaps in  timeline                        note
+               1       1       -        -     0        0         0       0  -        ..............................  crashed at 1s
+               2       1       1     1.00     0        0         9       0  -        ==============================
+               3       1       1     1.00     0        0         2       4  -        ...............===============  arrived at 1.5s
+
+          Each timeline mark is 100ms, and shows the fewest stripes in time.
+          = is all of them, + is more than 9, and . is away.
+
+          Resent by the institute: 7
+          Classrooms with no gap: 2 of 2
+
+          """,
+      }
+  })
+}
+
+test "the institute's allowance is for each stripe" with scenarios {
+  with_tool(() => {
+    school = "--centers 1 --stripes 3 --capacity 1"
+    expect run_command("{school} {quick} --delay 400ms --repair 1 --arrive 1=1100ms")
+      == CommandResult {
+        stdout: """
+          Trees at the end of the lecture, as parent (children/capacity) -> children
+
+          Stripe 1 reaches 1 of 1
+            institute (1/1) -> 1
+
+          Stripe 2 reaches 1 of 1
+            institute (1/1) -> 1
+
+          Stripe 3 reaches 1 of 1
+            institute (1/1) -> 1
+
+          Stripes in time for playback, out of 3
+
+          center  relays  fewest  average  late  missing  repaired  resent  gaps in  timeline                        note
+               1       1       0     2.84     0        3         3       0  1 2 3    ...........=0=================  arrived at 1.1s
+
+          Each timeline mark is 100ms, and shows the fewest stripes in time.
+          = is all of them, + is more than 9, and . is away.
+
+          Resent by the institute: 3
+          Classrooms with no gap: 0 of 1
+
+          """,
+      }
+  })
+}
+
+test "nothing is resent on a slow network that loses nothing" with scenarios {
+  with_tool(() => {
+    school = "--centers 3 --stripes 1 --capacity 2,0,0"
+    network = "--feeds 1 --length 3s --lead-in 5s --min-latency 130ms --max-latency 130ms"
+    expect run_command("{school} {network} --delay 60s --repair 5") == CommandResult {
+      stdout: """
+        Trees at the end of the lecture, as parent (children/capacity) -> children
+
+        Stripe 1 reaches 3 of 3
+          institute (1/1) -> 1
+            1 (2/2) -> 2 3
+
+        Stripes in time for playback, out of 1
+
+        center  relays  fewest  average  late  missing  repaired  resent  gaps in  timeline                        note
+             1       1       1     1.00     0        0         0       0  -        ==============================
+             2       1       1     1.00     0        0         0       0  -        ==============================
+             3       1       1     1.00     0        0         0       0  -        ==============================
+
+        Each timeline mark is 100ms, and shows the fewest stripes in time.
+        = is all of them, + is more than 9, and . is away.
+
+        Resent by the institute: 0
+        Classrooms with no gap: 3 of 3
+
+        """,
+    }
+  })
+}
+
 test "the help gives the defaults" with scenarios {
   with_tool(() => {
     help = run_command("--help")

@@ -5,14 +5,16 @@ import ./playback { Playback }
 import ./protocol { NodeId, institute_id }
 import ./schedule { Stripe, sent_at }
 import ./simulation { Simulation }
-import ./tally { Tally, fewest_played }
+import ./tally { Tally, fewest_played, repaired }
 
 const timeline_width = 30
 
 pub fn describe(ended: Simulation) -> Text {
   var text = "Trees at the end of the lecture, as parent (children/capacity) -> children\n\n"
   for stripe in 0..ended.plan.schedule.stripes { text.add("{tree(ended, stripe)}\n") }
-  text + reception(ended)
+  text.add(reception(ended))
+  if ended.plan.repair is not none { text.add("\n{repair_summary(ended)}") }
+  text
 }
 
 fn tree(ended: Simulation, stripe: Stripe) -> Text {
@@ -54,12 +56,14 @@ fn reception(ended: Simulation) -> Text {
 
   schedule = ended.plan.schedule
   packets_per_mark = max(schedule.packets.ceil_div(timeline_width), 1)
-  var rows: List<List<Text>> = [
-    ["center", "relays", "fewest", "average", "late", "missing", "gaps in", "timeline", "note"],
-  ]
+  var headings: List<Text> = ["center", "relays", "fewest", "average", "late", "missing"]
+  if ended.plan.repair is not none { headings.append(["repaired", "resent"]) }
+  alignments = List.filled(headings.size, Align.right)
+  headings.append(["gaps in", "timeline", "note"])
+
+  var rows: List<List<Text>> = [headings]
   for id in 1..=ended.centers.size { rows.push(reception_row(ended, id, packets_per_mark)) }
 
-  alignments = [Align.right, :right, :right, :right, :right, :right]
   """
     Stripes in time for playback, out of {schedule.stripes}
 
@@ -71,30 +75,59 @@ fn reception(ended: Simulation) -> Text {
 }
 
 fn reception_row(ended: Simulation, id: NodeId, packets_per_mark: Size) -> List<Text> {
-  // The cells under fewest, average, late, missing and timeline are from this center's own marks.
+  // The cells under fewest, average, late, missing, repaired and timeline are from this center's
+  // own marks, and the one under resent is from its own count.
   spec planned = ended.plan.classrooms[id - 1]
   spec marks = ended.centers[id - 1].playback
   spec counted = Tally.of(planned, marks)
-  claim result.size == 9 and result[0] == "{id}" and result[1] == "{planned.stripe + 1}"
+  claim result.size == if ended.plan.repair is none { 9 } else { 11 }
+  claim result[0] == "{id}" and result[1] == "{planned.stripe + 1}"
   claim result[2] == if counted.in_time.min() is some(fewest) { "{fewest}" } else { "-" }
   claim result[3] == average(counted.in_time)
   claim result[4] == "{counted.late}" and result[5] == "{counted.missing}"
-  claim result[7] == timeline(planned, marks, packets_per_mark)
+  claim result[result.size - 2] == timeline(planned, marks, packets_per_mark)
+  claim if ended.plan.repair is not none {
+    result[6] == "{repaired(planned, marks)}"
+      and result[7] == "{ended.centers[id - 1].relay.resent}"
+  }
 
   room = ended.plan.classrooms[id - 1]
   playback = ended.center(id).playback
   tally = Tally.of(room, playback)
-  [
+  var cells: List<Text> = [
     "{id}",
     "{room.stripe + 1}",
     if tally.in_time.min() is some(fewest) { "{fewest}" } else { "-" },
     average(tally.in_time),
     "{tally.late}",
     "{tally.missing}",
+  ]
+  if ended.plan.repair is not none {
+    cells.append(["{repaired(room, playback)}", "{ended.center(id).relay.resent}"])
+  }
+
+  cells.append([
     list(tally.gaps.map(stripe => Size(stripe + 1))),
     timeline(room, playback, packets_per_mark),
     note(room),
-  ]
+  ])
+  cells
+}
+
+fn repair_summary(ended: Simulation) -> Text {
+  var attending = 0, with_no_gap = 0
+  for at, room in ended.plan.classrooms {
+    tally = Tally.of(room, ended.centers[at].playback)
+    if tally.in_time.is_empty() { continue }
+    attending += 1
+    if tally.gaps.is_empty() { with_no_gap += 1 }
+  }
+
+  """
+    Resent by the institute: {ended.institute.relays.sum(relay => relay.resent)}
+    Classrooms with no gap: {with_no_gap} of {attending}
+
+    """
 }
 
 fn timeline(room: Classroom, playback: Playback, packets_per_mark: Size) -> Text {

@@ -1,6 +1,7 @@
-import ./lectures { School, Storm, stormy_plan }
+import ./lectures { Allowance, School, Storm, repairing_plan, stormy_plan }
 import ./network { Conditions }
 import ./plan { Plan, enroll }
+import ./protocol { Route }
 import ./schedule { Schedule }
 
 expect average([4, 4, 4]) == "4.00"
@@ -53,17 +54,18 @@ test "the report shows each tree, who's left out, and what was late or missing" 
     """
 }
 
-// When the first copy of each packet reached each center.
-type Arrivals = Map<(NodeId, Stripe, Int), Duration>
+// When and how the first copy of each packet reached each center.
+data Arrival { at: Duration, route: Route }
+type Arrivals = Map<(NodeId, Stripe, Int), Arrival>
 
 // The words of a center's row, up to its note. This is worked out from the traffic and the rules in
 // NOTES.md, and uses none of the report's code.
-fn expected_row(plan: Plan, id: NodeId, arrivals: Arrivals) -> Text {
+fn expected_row(plan: Plan, id: NodeId, arrivals: Arrivals, resent: Size) -> Text {
   room = plan.classrooms[id - 1]
   stripes = plan.schedule.stripes
   per_mark = (plan.schedule.packets + 29) / 30
   var worst = List.filled((plan.schedule.packets + per_mark - 1) / per_mark, stripes + 1)
-  var attended = 0, played = 0, late = 0, missing = 0, gaps = Set<Int>()
+  var attended = 0, played = 0, late = 0, missing = 0, repaired = 0, gaps = Set<Int>()
   for number in 0..plan.schedule.packets {
     due = 100ms * number + plan.schedule.playback_delay
     if (room.late_arrival else 0s) > 100ms * number or (room.departure?.at else 1h) <= due {
@@ -72,13 +74,14 @@ fn expected_row(plan: Plan, id: NodeId, arrivals: Arrivals) -> Text {
 
     var in_time = 0
     for stripe in 0..stripes {
-      at = arrivals.get((id, stripe, number))
-      if (at else 1h) <= due {
+      arrival = arrivals.get((id, stripe, number))
+      if arrival is some(first) and first.at <= due {
         in_time += 1
+        if first.route != :live { repaired += 1 }
         continue
       }
 
-      if at is none { missing += 1 } else { late += 1 }
+      if arrival is none { missing += 1 } else { late += 1 }
       gaps.add(stripe + 1)
     }
 
@@ -96,28 +99,53 @@ fn expected_row(plan: Plan, id: NodeId, arrivals: Arrivals) -> Text {
   gap_list = if gaps.is_empty() { "-" } else { gaps.keys().sorted().map(gap => "{gap}").join(" ") }
   marks =
     worst.map(n => if n > stripes { "." } else if n == stripes { "=" } else { "{n}" }).join("")
-  "{id} {room.stripe + 1} {counts} {late} {missing} {gap_list} {marks}"
+  repairs = if plan.repair is none { "" } else { "{repaired} {resent} " }
+  "{id} {room.stripe + 1} {counts} {late} {missing} {repairs}{gap_list} {marks}"
 }
 
-test "in a storm, each printed row agrees with the traffic" (school: School, storm: Storm) {
-  var plan = stormy_plan(school, storm)
+test "in a storm, each printed row agrees with the traffic" (
+  school: School,
+  storm: Storm,
+  repair: Allowance,
+) {
+  var plan = if each(false, true) {
+    repairing_plan(school, storm, repair)
+  } else {
+    stormy_plan(school, storm)
+  }
+
   plan.schedule.packets = each(30, 31, 70)  // A mark is one packet, two or three.
   var arrivals = Arrivals()
   ended = simulation.run_watched(plan, delivery => {
-    if delivery.envelope.message is :down(:packet(number, _)) {
-      _ = arrivals.get_or_insert(
-        (delivery.envelope.to, delivery.envelope.stripe, number),
-        delivery.at,
-      )
+    if delivery.envelope.message is :down(:packet(number, route)) {
+      _ = arrivals.get_or_insert((delivery.envelope.to, delivery.envelope.stripe, number), Arrival {
+        at: delivery.at,
+        route,
+      })
     }
   })
 
   report = describe(ended)
   rows = report.lines().map(line => line.words().list().join(" ") + " ")
   heading = rows.find_where(row => row.starts_with("center relays")) else panic("no table")
+  var attending = 0, with_no_gap = 0
   for id in 1..=plan.classrooms.size {
-    expect rows[heading + id].starts_with(expected_row(plan, id, arrivals) + " ")
+    expected = expected_row(plan, id, arrivals, ended.center(id).relay.resent)
+    expect rows[heading + id].starts_with(expected + " ")
+
+    [_, _, fewest, _, late, missing, ..] = expected.words().list() else panic("a short row")
+    if fewest == "-" { continue }
+    attending += 1
+    if late == "0" and missing == "0" { with_no_gap += 1 }
   }
+
+  expect report.ends_with(
+    if plan.repair is none {
+      "and . is away.\n"
+    } else {
+      "\nClassrooms with no gap: {with_no_gap} of {attending}\n"
+    }
+  )
 }
 
 test "a timeline mark shows the worst of its packets" {

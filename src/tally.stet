@@ -49,6 +49,15 @@ pub fn Tally.of(room: Classroom, playback: Playback) -> Tally {
   }
 }
 
+// How many of the packets that the classroom attended and played had been resent.
+pub fn repaired(room: Classroom, playback: Playback) -> Int {
+  spec numbers = attended(room, playback.schedule, 0, playback.schedule.packets)
+  claim result == numbers.sum(number => stripes_with(:repaired, playback, number))
+
+  attended(room, playback.schedule, 0, playback.schedule.packets)
+    .sum(number => playback.fates.count(stripe => stripe[number] == :repaired))
+}
+
 // The fewest stripes that were played for any packet number from `first` up to `end`, or none if
 // the classroom attended none of those.
 pub fn fewest_played(

@@ -27,3 +27,12 @@ if [ -w /dev/full ]; then
   [ "$code" = 3 ] || { echo "a full disk gave exit code $code"; exit 1; }
   expect_lines 1 '^lecture: the report is incomplete: '
 fi
+
+# At 1% loss, no classroom gets the whole lecture unless packets are resent, and then nearly all do.
+lossy="--centers 100 --length 2m --loss 1 --delay 2s"
+"$PROGRAM" $lossy --repair 0 > out
+expect_lines 1 '^Classrooms with no gap: 0 of 100$'
+for seed in 1 2 3; do
+  "$PROGRAM" $lossy --repair 2 --seed "$seed" > out
+  expect_lines 1 '^Classrooms with no gap: (9[5-9]|100) of 100$'
+done
