@@ -10,12 +10,12 @@ import ./uplink { Uplink }
 pub type Center {
   pub readonly relay: Relay,
   pub readonly uplinks: List<Uplink>,        // by stripe
-  pub readonly requesters: List<Requester>,  // by stripe
+  pub readonly requesters: List<Requester>,  // by stripe, or none at all if repair is off
   pub readonly playback: Playback,
 }
   claim @relay.stripe < @uplinks.size
   claim every stripe, uplink in @uplinks { uplink.stripe == stripe and uplink.center == @relay.id }
-  claim @requesters.size == @uplinks.size
+  claim @requesters.size == (if @relay.allowance > 0 { @uplinks.size } else { 0 })
     and every stripe, requester in @requesters { requester.stripe == stripe }
   // It has no strength in the other trees, so it can't displace anyone there.
   claim every stripe, uplink in @uplinks {
@@ -43,12 +43,13 @@ pub fn Center.new(
   claim every uplink in result.uplinks { uplink.link is :resting }
   claim every fates in result.playback.fates { not fates.has(:played) and not fates.has(:repaired) }
 
+  repaired_stripes = if allowance > 0 { schedule.stripes } else { 0 }
   Center {
     relay: Relay.new(id, assigned, capacity, allowance),
     uplinks: List.filled_by(schedule.stripes, stripe => {
       Uplink.new(id, stripe, if stripe == assigned { capacity } else { 0 })
     }),
-    requesters: List.filled_by(schedule.stripes, stripe => Requester.new(stripe, arrival)),
+    requesters: List.filled_by(repaired_stripes, stripe => Requester.new(stripe, arrival)),
     playback: Playback.new(schedule),
   }
 }
@@ -249,7 +250,10 @@ pub fn Center.receive(edit self, envelope: Envelope, now: Duration) -> List<Enve
     :up(request) if stripe == @relay.stripe =>
       @relay.receive(from, request, @uplinks[stripe].ancestry(), now)
     :repair(numbers) if stripe == @relay.stripe => {
-      if @relay.has_child(from) { @requesters[stripe].hear_child(numbers) }
+      if @relay.has_child(from) and edit @requesters.get(stripe) is some(requester) {
+        requester.hear_child(numbers)
+      }
+
       @relay.resend(from, numbers.filter(number => @playback.can_resend(stripe, number, now)))
     }
     :up(_) | :repair(_) => []
@@ -309,9 +313,10 @@ pub fn Center.tick(edit self, timing: Timing, now: Duration) -> List<Envelope> {
 pub fn Center.tick_repair(edit self, timing: Timing, now: Duration) -> List<Envelope> {
   @relay.renew_allowance()
   var sent = List<Envelope>()
-  for stripe, uplink in @uplinks {
-    :attached(parent) = uplink.link else continue
-    numbers = @requesters[stripe].request(@playback, parent.ancestry.size, timing, now)
+  for edit requester in @requesters {
+    stripe = requester.stripe
+    :attached(parent) = @uplinks[stripe].link else continue
+    numbers = requester.request(@playback, parent.ancestry.size, timing, now)
     if not numbers.is_empty() {
       sent.push(Envelope { from: @relay.id, to: parent.id, stripe, message: :repair(numbers) })
     }

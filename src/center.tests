@@ -221,3 +221,9 @@ test "a latecomer asks for an earlier packet for its own child, and for nobody e
 
   expect center.tick_repair(timing, 1.2s) == [request(7, 0, 1, [5])]
 }
+
+test "a center with no allowance asks for nothing, and resends nothing" {
+  var center = stocked_center(0)
+  expect center.tick_repair(timing, 600ms).is_empty()
+  expect center.receive(request(8, 7, 1, [3]), 650ms).is_empty()
+}
