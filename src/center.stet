@@ -40,6 +40,10 @@ pub fn Center.new(
   claim result.relay.id == id and result.relay.stripe == assigned
   claim result.relay.capacity == capacity and result.playback.schedule == schedule
   claim result.relay.allowance == allowance and result.relay.resent == 0
+  claim every requester in result.requesters {
+    requester.arrival == arrival and requester.wanted.is_empty()
+  }
+
   claim every uplink in result.uplinks { uplink.link is :resting }
   claim every fates in result.playback.fates { not fates.has(:played) and not fates.has(:repaired) }
 
@@ -118,6 +122,9 @@ pub fn Center.receive(edit self, envelope: Envelope, now: Duration) -> List<Enve
   // What it resends is counted, and taken from its allowance. Nothing else is.
   spec resent = if envelope.message is :repair(_) { result.size } else { 0 }
   claim @relay.spent == old @relay.spent + resent and @relay.resent == old @relay.resent + resent
+
+  // Only a beat makes it ask for packets.
+  claim every sent in result { sent.message is not :repair(_) }
 
   // A request for packets doesn't break a child's silence, or change anyone's place.
   claim if envelope.message is :repair(_) {
@@ -277,7 +284,7 @@ pub fn Center.receive(edit self, envelope: Envelope, now: Duration) -> List<Enve
 pub fn Center.tick(edit self, timing: Timing, now: Duration) -> List<Envelope> {
   claim is_parent_only_in(@relay.stripe, result)
   claim every sent in result { sent.from == @relay.id }
-  claim every sent in result { sent.message is not :down(:packet(_, _)) }
+  claim every sent in result { sent.message is not (:down(:packet(_, _)) | :repair(_)) }
   claim @playback == old @playback
   claim @relay.spent == old @relay.spent and @relay.resent == old @relay.resent
   claim advertises_only(line_down_to(old self), result)
@@ -311,6 +318,29 @@ pub fn Center.tick(edit self, timing: Timing, now: Duration) -> List<Envelope> {
 // Renews the allowance, and asks for what's overdue. Call this once each beat, after `tick`, and go
 // on after the lecture has ended.
 pub fn Center.tick_repair(edit self, timing: Timing, now: Duration) -> List<Envelope> {
+  claim @relay.spent == 0 and @relay.resent == old @relay.resent
+  claim @relay.children == old @relay.children and @relay.kept == old @relay.kept
+  claim @uplinks == old @uplinks and @playback == old @playback
+  claim if @relay.allowance == 0 { result.is_empty() }
+
+  // It asks only its present parent in a stripe, and only for packets that it lacks.
+  claim every sent in result {
+    sent.from == @relay.id
+      and sent.stripe < @uplinks.size
+      and @uplinks[sent.stripe].parent() == sent.to
+      and sent.message is :repair(numbers)
+      and every number in numbers { @playback.fates[sent.stripe].get(number) == Fate.missing }
+  }
+
+  // Its depth is the length of the ancestry that it last accepted there.
+  claim before Requester.request(requester, marks, depth, given, at) {
+    (old @uplinks)[requester.stripe].link is :attached(parent)
+      and depth == parent.ancestry.size
+      and marks == old @playback
+      and given == timing
+      and at == now
+  }
+
   @relay.renew_allowance()
   var sent = List<Envelope>()
   for edit requester in @requesters {

@@ -37,7 +37,7 @@ pub fn Institute.new(schedule: Schedule, feeds: Strength, allowance: Size = 0) -
 
 pub fn Institute.receive(edit self, envelope: Envelope, now: Duration) -> List<Envelope> {
   claim advertises_only([institute_id], result)
-  claim every sent in result { sent.from == institute_id }
+  claim every sent in result { sent.from == institute_id and sent.message is :down(_) }
 
   // Its own child gets the first of the packets that it asks for which have been sent and could
   // still be played, until that stripe's allowance is spent. No other message gets a packet.
@@ -109,7 +109,7 @@ pub fn Institute.renew_allowance(edit self) {
 pub fn Institute.tick(edit self, timing: Timing, now: Duration) -> List<Envelope> {
   claim advertises_only([institute_id], result)
   claim every sent in result {
-    sent.from == institute_id and sent.message is not :down(:packet(_, _))
+    sent.from == institute_id and sent.message is :down(:advert(_, _, _))
   }
 
   // It keeps each child until that one has been silent for too long, and no longer.

@@ -1,5 +1,5 @@
 // A center's part in getting back what it lacks of one stripe: which packets to ask for, and when.
-import ./playback { Playback }
+import ./playback { Fate, Playback }
 import ./protocol { Timing }
 import ./schedule { PacketNumber, Stripe, sent_at }
 
@@ -12,6 +12,7 @@ pub type Requester {
   pub readonly wanted: Set<PacketNumber> = Set(),
   pub readonly recent: List<Request> = [],  // the requests that could still be answered
 }
+  claim every method { @stripe == old @stripe and @arrival == old @arrival }
 
 pub fn Requester.new(stripe: Stripe, arrival: Duration) -> Requester {
   Requester { stripe, arrival }
@@ -38,6 +39,31 @@ pub fn Requester.request(
   now: Duration,
 ) -> List<PacketNumber> {
   require @stripe < playback.fates.size
+  claim every number in result { playback.fates[@stripe].get(number) == Fate.missing }
+  claim every at in 1..result.size { result[at - 1] < result[at] }
+
+  // It asks for just the packets that are lacking, overdue and not past their deadlines, apart from
+  // any that it has no use for, or asked for within the last round trip.
+  claim if playback.schedule.playback_delay >= 0s and timing.round_trip >= 0s and now >= 0s {
+    every number, fate in playback.fates[@stripe] {
+      age = now.micros() - number * 100_000
+      is_awaited = any request in old @recent {
+        request.numbers.has(number) and now - request.at <= timing.round_trip
+      }
+
+      result.has(number)
+        == (fate == :missing
+          and age > timing.round_trip.micros() / 2 * depth
+          and age <= playback.schedule.playback_delay.micros()
+          and (100ms * number >= @arrival or @wanted.has(number))
+          and not is_awaited)
+    }
+  }
+
+  // Each request is remembered for a round trip.
+  spec pending = (old @recent).filter(request => now - request.at <= timing.round_trip)
+  claim @recent
+    == if result.is_empty() { pending } else { pending + [Request { at: now, numbers: result }] }
 
   @recent.retain(request => now - request.at <= timing.round_trip)
   awaited = Set.of(@recent.flat_map(request => request.numbers))

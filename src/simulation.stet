@@ -66,6 +66,9 @@ pub fn run_watched(plan: Plan, watch: fn(Delivery)) -> Simulation {
   // Whatever is put on the network keeps to the plan.
   claim before Network.send(_, sent, _) { keeps_to_stripes(plan, sent) }
   claim before Network.send(_, sent, _) { keeps_to_capacities(plan, sent) }
+  claim before Network.send(_, sent, _) {
+    plan.allowance() > 0 or every envelope in sent { envelope.message is not :repair(_) }
+  }
 
   // A center judges a packet by the time at which the network delivered it, and to that center.
   claim before Center.receive(center, envelope, now) {
