@@ -117,6 +117,7 @@ test "one departure interrupts only the stripe that it relayed" (
   before = run(calm_plan(school, 1))
   gone = 1 + Int(pick) % plan.classrooms.size
   plan.classrooms[gone - 1].departure = Departure { at: 730ms, manner }
+  if each(false, true) { plan.repair = 2 }
   ended = run(plan)
 
   for stripe in 0..school.stripes {

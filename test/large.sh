@@ -23,3 +23,7 @@ awk -v top="$top" '
     exit !(rows == 1999 && interrupted > 100 && wrong == 0)
   }
 ' out
+
+# With the largest allowance and the longest delay, that crash costs nobody anything, even with loss.
+"$PROGRAM" $lecture --crash "$top=2s" --loss 1 --repair 4294967295 --delay 60s > out
+[ "$(tail -n 1 out)" = "Classrooms with no gap: 1999 of 1999" ] || { tail -n 2 out; exit 1; }
