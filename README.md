@@ -6,6 +6,7 @@ Build it with `stet build`, which writes tmp/main. With no options it runs 20 ce
 
     tmp/main --capacity 6,4,0 --arrive 4=10s --leave 1=20s
     tmp/main --centers 500 --loss 1 --delay 200ms --seed 7
+    tmp/main --centers 100 --length 2m --loss 1 --repair 2 --delay 2s
     tmp/main --centers 8 --stripes 2 --feeds 1 --capacity 3 --length 10s --crash 1=4s
 
 In the last of those, center 1 was relaying stripe 1 to centers 2 and 8:
@@ -46,8 +47,34 @@ A run is refused, with exit code 2, for the first of these limits that it breaks
 2. `--lead-in` is at most 24h.
 3. Centers × stripes is at most 500,000.
 4. Centers × stripes × packets in a stripe is at most 1,000,000,000. A stripe has ten packets a second, and the length is rounded up to a whole packet.
+5. With `--repair`, even 0, `--delay` is at most 60s.
 
-There's no limit on running time. Time and memory grow with centers × stripes × length. 10,000 centers for two minutes take about a minute and 70 MB, and a run at the last limit takes at least 1 GB. A node with thousands of children, or a chain of thousands of relays, makes a run several times slower.
+There's no limit on running time. Time and memory grow with centers × stripes × length. 10,000 centers for two minutes take about a minute and 70 MB, and a run at the fourth limit takes at least 1 GB. A node with thousands of children, or a chain of thousands of relays, makes a run several times slower.
+
+## Sending lost packets again
+With `--repair N`, a center asks its parents for overdue packets at each beat, which is five times a second, until their deadlines pass. From one beat to the next, each center may resend N packets on top of feeding its children, and the institute N in each stripe. Add `--repair 2 --delay 2s` to the run above, and the crash costs nobody a packet:
+
+    center  relays  fewest  average  late  missing  repaired  resent  gaps in  timeline                   note
+         1       1       2     2.00     0        0         0       0  -        =====....................  crashed at 4s
+         2       2       2     2.00     0        0        11       0  -        =========================
+         3       1       2     2.00     0        0         0       0  -        =========================
+         4       2       2     2.00     0        0         0       0  -        =========================
+         5       1       2     2.00     0        0         0      11  -        =========================
+         6       2       2     2.00     0        0         0       0  -        =========================
+         7       1       2     2.00     0        0         0      10  -        =========================
+         8       2       2     2.00     0        0        10       0  -        =========================
+
+    Each timeline mark is 400ms, and shows the fewest stripes in time.
+    = is all of them, + is more than 9, and . is away.
+
+    Resent by the institute: 0
+    Classrooms with no gap: 8 of 8
+
+`repaired` counts the packets that a classroom played whose first copy had been resent, by its parent or further up, and `resent` counts those that the center itself resent. `--repair 0` is for comparison: it's the run without the option, seed for seed, reported in this form.
+
+Repair adds about a third to the time of a large run with 1% loss. If the allowance can't keep up with the losses and `--delay` is long, centers ask for hundreds of packets at each beat. A run can then be ten or more times slower, and take another 10 KB for each center in each stripe.
+
+What to ask for is decided in src/requester.stet, and NOTES.md has the exact rules.
 
 ## How the trees form
 Stripes are assigned once, by a quick rule, which can leave a stripe short of places where another assignment wouldn't. `--centers 7 --stripes 2 --feeds 1 --capacity 3,3,2,2,2,0,0` leaves a center without stripe 2, though 3+3 and 2+2+2 would reach everyone.
@@ -64,7 +91,7 @@ The proofs are about calls that return. None says that a run ends, or that it ha
 
 Of one node, for any messages in any order:
 - No center has more children and kept places together than its capacity, and the institute never has more than its feeds in a stripe.
-- A center acts as a parent only in its assigned stripe. It sends the first copy of each of those packets to each child, and uploads no other packet.
+- A center acts as a parent only in its assigned stripe. It sends the first copy of each of those packets to each child, and uploads no other packet unless it's asked to resend it.
 - A center advertises the ancestry that it last accepted from its parent, with itself added, or just itself if it has no parent. The institute advertises just itself.
 - A center never takes or keeps a parent on an advert whose ancestry includes the center. It takes no new child that's in its own ancestry, and none while that ancestry doesn't start at the institute. A loop can still form on stale ancestry, and that it's then broken is only tested.
 - In a stripe that it relays, a node gives any other seeker a place if one is free and not kept, or if a child is weaker. A seeker displaces a child only if it's stronger and no such place is free. The child is then sent to the seeker, and the seeker is told whom it displaced. That the weakest child is the one to go, and that both are told again later, are only tested.
@@ -72,17 +99,21 @@ Of one node, for any messages in any order:
 - At a beat, a kept place lapses exactly if it was kept more than 800ms and a round trip ago. No message extends it.
 - A center marks a packet as played exactly when its first copy arrives by the deadline. Any other packet that arrives is marked late, and a mark never changes.
 - A message about one stripe doesn't change a center's links in another, or make it send anything in another.
-- At a beat, a node drops a neighbor exactly if it was last heard more than 800ms and a round trip ago. A parent is heard by its packets and adverts, and a child by its requests and reports. That each beat comes with the right time and round trip is only tested.
+- At a beat, a node drops a neighbor exactly if it was last heard more than 800ms and a round trip ago. A parent is heard by its packets and adverts, and a child by its requests for a place and its reports, but not by its requests for packets. That each beat comes with the right time and round trip is only tested.
 - Apart from such a silence, a center loses its parent only if that parent turns it away or advertises a loop.
+- A node resends only to its own child, in a stripe that it relays. It sends the first of the requested packets that it holds and whose deadlines haven't passed, as many as its allowance has room for. Each is counted and taken from the allowance, and passing on a first copy takes nothing. That the allowance is renewed just once a beat is only tested.
+- A center asks only its present parent, and only for packets that it lacks. It picks exactly those that are overdue for its depth and not past their deadlines, earliest first, apart from any that it asked for within a round trip, and any from before it arrived that it hasn't noted for a child. That the request is then sent, that the arrival time is right, and that it notes just what its own children ask for, are only tested.
+- A packet is marked as repaired exactly when its first copy is in time and says that it was resent. A relay's copies say so exactly if its own did.
 
 Of a whole run:
 - Options that are over a limit are refused before any center is enrolled, and no run is started with them. Options within the limits are only refused for an arrival or a departure. That starts from the options as they were read, and which limit the message names is only tested.
-- The plan has the capacities, feeds, stripe count, delay and length that the options give. Each node has its capacity, stripe and deadlines from that plan, from start to end.
-- No center acts as a parent outside its planned stripe, and no node sends more copies of a packet at once than its planned capacity. That the institute sends each packet just once, and on time, is only tested.
+- The plan has the capacities, feeds, stripe count, delay, length and allowance that the options give. Each node has its capacity, allowance, stripe and deadlines from that plan, from start to end.
+- No center acts as a parent outside its planned stripe, and no node sends more copies of a packet at once than its planned capacity, or resends more packets at once than the allowance. That the institute sends each packet just once, and on time, is only tested.
+- Without `--repair`, or with 0, nobody asks for a packet or resends one.
 - A center is given only messages that are addressed to it, each with the time at which the network delivered it. That the network's times are right is only tested.
 
 Of the report:
-- `fewest`, `average` and each timeline mark count just the packets that the center marked as played, and `late` and `missing` count just those. Each packet that a classroom attended is counted exactly once, so a late one is never also played. This stops at the text of each cell, so the headings, the layout, and the cells for `gaps in` and `note` are only tested.
+- `fewest`, `average` and each timeline mark count just the packets that the center marked as played, repaired or not. `late`, `missing` and `repaired` count just those, and `resent` is the center's own count. Each packet that a classroom attended is counted exactly once as played, late or missing, so a late one is never also played. This stops at the text of each cell, so the headings, the layout, the cells for `gaps in` and `note`, and the two closing lines of `--repair` are only tested.
 - The links that the trees are drawn from are exactly those that both ends agree on, between nodes that remain, and they keep to the planned capacities and stripes. Who remains, and the drawing itself with its counts, are only tested.
 
 ## What's only tested
@@ -90,6 +121,9 @@ Of the report:
 - On such a network, when one center arrives while things are quiet, every center that had a stripe gets it back.
 - On such a network, each tree comes to hold as many centers as it has places for. On a fast one, that's tested after many departures too.
 - With up to 60% loss, and centers coming and going, the printed rows agree with a plain model that sees only the traffic, and the printed trees agree with the nodes' own links.
+- If the trees have settled, the network loses nothing and no center comes or goes, nothing is resent.
+- With up to 60% loss, and centers coming and going, no node resends more than its allowance from one beat to the next. Asking goes on until the last deadline, and only packets and requests for them are delivered after the lecture ends.
+- `--repair 0` gives the same traffic as no `--repair`. With 100 centers for two minutes at 1% loss, `--repair 2 --delay 2s` leaves at least 95 with no gap.
 - The simulated network, when each message is sent, how stripes are assigned, reading the options, arrivals and departures, and the exit codes.
 
 ## What's checked as it runs
