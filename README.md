@@ -102,7 +102,7 @@ Of one node, for any messages in any order:
 - At a beat, a node drops a neighbor exactly if it was last heard more than 800ms and a round trip ago. A parent is heard by its packets and adverts, and a child by its requests for a place and its reports, but not by its requests for packets. That each beat comes with the right time and round trip is only tested.
 - Apart from such a silence, a center loses its parent only if that parent turns it away or advertises a loop.
 - A node resends only to its own child, in a stripe that it relays. It sends the first of the requested packets that it holds and whose deadlines haven't passed, as many as its allowance has room for. Each is counted and taken from the allowance, and passing on a first copy takes nothing. That the allowance is renewed just once a beat is only tested.
-- A center asks only its present parent, and only for packets that it lacks. It picks exactly those that are overdue for its depth and not past their deadlines, earliest first, apart from any that it asked for within a round trip, and any from before it arrived that it hasn't noted for a child. That the request is then sent, that the arrival time is right, and that it notes just what its own children ask for, are only tested.
+- A center asks only its present parent, and only for packets that it lacks. It picks exactly those that are overdue for its depth and not past their deadlines, earliest first, apart from any that it asked for within a round trip, and any from before it arrived that no child has asked it for. That the request is then sent, and that the center is given the right arrival time, are only tested.
 - A packet is marked as repaired exactly when its first copy is in time and says that it was resent. A relay's copies say so exactly if its own did.
 
 Of a whole run:
@@ -120,7 +120,7 @@ Of the report:
 - On a network that loses nothing, with latencies of up to 2s, one departure costs the others no packet outside the stripe that it relayed.
 - On such a network, when one center arrives while things are quiet, every center that had a stripe gets it back.
 - On such a network, each tree comes to hold as many centers as it has places for. On a fast one, that's tested after many departures too.
-- With up to 60% loss, and centers coming and going, the printed rows agree with a plain model that sees only the traffic, and the printed trees agree with the nodes' own links.
+- With up to 60% loss, and centers coming and going, the printed rows agree with a plain model that takes all but `resent` from the traffic, and the printed trees agree with the nodes' own links.
 - If the trees have settled, the network loses nothing and no center comes or goes, nothing is resent.
 - With up to 60% loss, and centers coming and going, no node resends more than its allowance from one beat to the next. Asking goes on until the last deadline, and only packets and requests for them are delivered after the lecture ends.
 - `--repair 0` gives the same traffic as no `--repair`. With 100 centers for two minutes at 1% loss, `--repair 2 --delay 2s` leaves at least 95 with no gap.

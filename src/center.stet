@@ -126,6 +126,21 @@ pub fn Center.receive(edit self, envelope: Envelope, now: Duration) -> List<Enve
   // Only a beat makes it ask for packets.
   claim every sent in result { sent.message is not :repair(_) }
 
+  // No message makes it forget a request. It notes a packet from before it arrived exactly when its
+  // own child asks for that one.
+  claim every stripe, before in old @requesters {
+    after = @requesters[stripe]
+    after.recent == before.recent and after.arrival == before.arrival and every number: Size {
+      is_asked_for = envelope.message is :repair(numbers)
+        and numbers.has(number)
+        and stripe == envelope.stripe
+        and stripe == @relay.stripe
+        and @relay.feeds(envelope.from)
+      after.wanted.has(number)
+        == (before.wanted.has(number) or (is_asked_for and 100ms * number < before.arrival))
+    }
+  }
+
   // A request for packets doesn't break a child's silence, or change anyone's place.
   claim if envelope.message is :repair(_) {
     @relay.children == old @relay.children and @relay.kept == old @relay.kept
@@ -285,7 +300,7 @@ pub fn Center.tick(edit self, timing: Timing, now: Duration) -> List<Envelope> {
   claim is_parent_only_in(@relay.stripe, result)
   claim every sent in result { sent.from == @relay.id }
   claim every sent in result { sent.message is not (:down(:packet(_, _)) | :repair(_)) }
-  claim @playback == old @playback
+  claim @playback == old @playback and identical(@requesters, old @requesters)
   claim @relay.spent == old @relay.spent and @relay.resent == old @relay.resent
   claim advertises_only(line_down_to(old self), result)
 
