@@ -1,7 +1,7 @@
 # Notes
 
 ## Open questions about the spec
-None.
+- **Should `--trust` do anything for a center of capacity 0?** Trust was asked to outrank other centers "whatever their capacities", but such a center has no place to offer the one that it displaces. In `--centers 3 --stripes 1 --feeds 1 --capacity 2,0,0 --trust 3 --arrive 3=1s`, it would take the institute's only place and leave both others dark for good, against rules 6 and 7. Even displacing a watcher breaks rule 7 in a full tree, and no node knows whether the displaced center would find a place elsewhere. So those rules win: it stays a watcher, and only its note says `trusted`. The other choice would be to refuse the option for it.
 
 ## Rules that must always hold
 1. My center never has more children than its upload capacity allows, and nor does the institute.
@@ -16,13 +16,16 @@ None.
 10. A node resends only packets that it holds, in a stripe that it relays, to its own children, and never more than its allowance from one beat to the next.
 11. On a network that loses nothing, if the trees have settled before the lecture and no center comes or goes, nothing is resent.
 12. Without `--repair`, nobody asks for a packet or resends one, and a seed gives the report that it gave before there was such an option. `--repair 0` is that same run, reported in the new form.
+13. In its own stripe, a trusted relay never hangs under a center that isn't trusted. A center of capacity 0 isn't a relay.
+14. Without `--trust`, a seed gives the report that it gave before there was such an option.
 
 ## Other rules
 - Each stripe has ten packets a second, and the length is rounded up to a whole packet.
 - A packet's deadline is `--delay` after the institute sends it. One that arrives exactly then is in time.
 - Lost packets are only sent again with `--repair`. A late packet is still passed on, so it shows as late further down too.
-- Stripes are assigned once, before the start, and with no search: strongest center first, each to the stripe with the least capacity so far. So a stripe that loses too many relays stays short of places.
-- A weaker relay is one that can feed fewer children in that stripe. A center that only watches a stripe can feed none, so every relay is stronger than it.
+- Stripes are assigned once, before the start, and with no search: largest capacity first, trusted or not, each to the stripe with the least capacity so far. So a stripe that loses too many relays stays short of places.
+- In its own stripe, a trusted relay is stronger than every center that isn't trusted. Otherwise, the stronger is the one that can feed more children in that stripe. A center that only watches a stripe can feed none, so every relay is stronger than it, and trust does nothing for it there.
+- A `--trust` that names no center is refused after the limits, the arrivals and the departures have been checked.
 - A kept place is timed as a silent child's is, from when the seeker first hears that it displaced someone. It lapses then even if the displaced center has settled elsewhere long before.
 - A stronger seeker takes a kept place only if none is free and no child is weaker than the center that it's kept for. That counts as displacing the center, so the seeker keeps a place for it in turn.
 - A displaced center waits for a displacer that has a place but is cut off, for as long as it would wait for a silent parent.
