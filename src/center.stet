@@ -1,7 +1,9 @@
 // A classroom: a child in every stripe's tree, and a parent in just one. It learns about other
 // nodes only from the messages that it's given, and acts only by the ones that it returns.
 import ./playback { Fate, Playback }
-import ./protocol { Envelope, NodeId, Strength, Timing, advertises_only, institute_id, resends }
+import ./protocol {
+  Envelope, NodeId, Strength, Timing, advertises_only, institute_id, resends, watcher,
+}
 import ./relay { Relay }
 import ./requester { Requester }
 import ./schedule { Schedule, Stripe }
@@ -19,7 +21,7 @@ pub type Center {
     and every stripe, requester in @requesters { requester.stripe == stripe }
   // It has no strength in the other trees, so it can't displace anyone there.
   claim every stripe, uplink in @uplinks {
-    uplink.strength == if stripe == @relay.stripe { @relay.capacity } else { 0 }
+    uplink.strength.capacity == if stripe == @relay.stripe { @relay.capacity } else { 0 }
   }
   claim every method {
     @relay.id == old @relay.id
@@ -31,7 +33,7 @@ pub type Center {
 pub fn Center.new(
   id: NodeId,
   assigned: Stripe,
-  capacity: Strength,
+  capacity: Size,
   schedule: Schedule,
   allowance: Size = 0,
   arrival: Duration = 0s,
@@ -51,7 +53,7 @@ pub fn Center.new(
   Center {
     relay: Relay.new(id, assigned, capacity, allowance),
     uplinks: List.filled_by(schedule.stripes, stripe => {
-      Uplink.new(id, stripe, if stripe == assigned { capacity } else { 0 })
+      Uplink.new(id, stripe, if stripe == assigned { Strength { capacity } } else { watcher })
     }),
     requesters: List.filled_by(repaired_stripes, stripe => Requester.new(stripe, arrival)),
     playback: Playback.new(schedule),

@@ -1,4 +1,5 @@
 import ./protocol { Displaced, Route, ToChild, ToParent }
+import ./strengths { untrusted }
 
 const two_stripes = Schedule { stripes: 2, packets: 10, playback_delay: 1s }
 const timing = Timing { round_trip: 100ms }
@@ -18,12 +19,14 @@ fn request(from: NodeId, to: NodeId, stripe: Stripe, take numbers: List<Size>) -
 // Center 7, which relays stripe 1 to center 8, and gets both stripes from the institute.
 fn relaying_center(allowance: Size = 0) -> Center {
   var center = Center.new(7, 1, 3, two_stripes, allowance)
-  expect center.tick(timing, 0s) == [up(7, 0, 0, :ask(1, 0)), up(7, 0, 1, :ask(1, 3))]
+  expect center.tick(timing, 0s)
+    == [up(7, 0, 0, :ask(1, watcher)), up(7, 0, 1, :ask(1, untrusted(3)))]
   for stripe in 0..2 {
     expect center.receive(down(0, 7, stripe, :advert(1, [0], none)), 0s).is_empty()
   }
 
-  expect center.receive(up(8, 7, 1, :ask(4, 0)), 0s) == [down(7, 8, 1, :advert(4, [0, 7], none))]
+  expect center.receive(up(8, 7, 1, :ask(4, watcher)), 0s)
+    == [down(7, 8, 1, :advert(4, [0, 7], none))]
   center
 }
 
@@ -45,7 +48,7 @@ test "a center passes on a resent packet as one that was resent further up" {
 
 test "a center takes no child in another stripe" {
   var center = relaying_center()
-  expect center.receive(up(9, 7, 0, :ask(1, 5)), 0s).is_empty()
+  expect center.receive(up(9, 7, 0, :ask(1, untrusted(5))), 0s).is_empty()
   expect center.relay.children.size == 1
 }
 
@@ -60,7 +63,7 @@ test "a center reports an opening only in its own stripe" {
   expect center.tick(timing, 200ms) == [
     down(7, 8, 1, :advert(4, [0, 7], none)),
     up(7, 0, 0, :report(1, none)),
-    up(7, 0, 1, :report(1, 0)),
+    up(7, 0, 1, :report(1, watcher)),
   ]
 }
 
@@ -99,7 +102,7 @@ test "a packet from another node doesn't keep a silent parent" {
 
 test "a center waits one round trip for the node that it was referred to" {
   var center = relaying_center()
-  expect center.receive(down(0, 7, 0, :turn_away(1, 5)), 100ms) == [up(7, 5, 0, :ask(2, 0))]
+  expect center.receive(down(0, 7, 0, :turn_away(1, 5)), 100ms) == [up(7, 5, 0, :ask(2, watcher))]
   _ = center.tick(timing, 200ms)
   expect center.uplinks[0].link is :asking(5, _)
   _ = center.tick(timing, 201ms)
@@ -109,7 +112,7 @@ test "a center waits one round trip for the node that it was referred to" {
 test "a center keeps a place for the one that it displaced, whichever message says so first" {
   var center = Center.new(7, 1, 1, two_stripes)
   _ = center.tick(timing, 0s)
-  owed = Displaced { id: 8, strength: 0 }
+  owed = Displaced { id: 8, strength: watcher }
   _ = center.receive(down(0, 7, 1, each(ToChild.advert(1, [0], owed), :displace(1, 5, owed))), 5ms)
   expect center.relay.kept.map(place => (place.center, place.since)) == [(owed, 5ms)]
 }
@@ -138,7 +141,8 @@ test "a loop that forms on stale ancestry is broken at the next beat" {
   _ = a.tick(timing, 0s) + b.tick(timing, 0s)
   _ = a.hear_all([down(0, 1, 0, :advert(1, [0], none))])
     + b.hear_all([down(0, 2, 0, :advert(1, [0], none))])
-  offers = a.hear_all([up(2, 1, 0, :ask(2, 2))]) + b.hear_all([up(1, 2, 0, :ask(2, 2))])
+  offers = a.hear_all([up(2, 1, 0, :ask(2, untrusted(2)))])
+    + b.hear_all([up(1, 2, 0, :ask(2, untrusted(2)))])
   _ = a.hear_all([down(0, 1, 0, :displace(1, 2, none))] + offers)
   _ = b.hear_all([down(0, 2, 0, :displace(1, 1, none))] + offers)
   expect a.uplinks[0].parent() == 2 and b.uplinks[0].parent() == 1
@@ -147,7 +151,8 @@ test "a loop that forms on stale ancestry is broken at the next beat" {
   around = b.hear_all(a.hear_all([down(0, 1, 0, :packet(0, :live))]))
   expect around == [down(2, 1, 0, :packet(0, :live))] and a.hear_all(around).is_empty()
 
-  expect b.hear_all(a.tick(timing, 0s)) == [up(2, 1, 0, :leave(2)), up(2, 0, 0, :ask(3, 2))]
+  expect b.hear_all(a.tick(timing, 0s))
+    == [up(2, 1, 0, :leave(2)), up(2, 0, 0, :ask(3, untrusted(2)))]
   expect b.uplinks[0].parent() is none
 }
 
@@ -214,7 +219,7 @@ test "a latecomer asks for an earlier packet for its own child, and for nobody e
     _ = center.receive(down(0, 7, stripe, :advert(1, [0], none)), 1s)
   }
 
-  _ = center.receive(up(8, 7, 1, :ask(1, 0)), 1s)
+  _ = center.receive(up(8, 7, 1, :ask(1, watcher)), 1s)
   for envelope in [request(8, 7, 1, [5]), request(9, 7, 1, [6]), request(8, 7, 0, [7])] {
     expect center.receive(envelope, 1.1s).is_empty()
   }

@@ -1,10 +1,10 @@
 // The source of the lecture, and the root of every stripe's tree.
-import ./protocol { Envelope, Strength, Timing, advertises_only, institute_id, resends }
+import ./protocol { Envelope, Timing, advertises_only, institute_id, resends }
 import ./relay { Relay }
 import ./schedule { PacketNumber, Schedule, sent_at }
 
 pub type Institute {
-  pub readonly feeds: Strength,  // how many centers it can feed directly in each stripe
+  pub readonly feeds: Size,      // how many centers it can feed directly in each stripe
   pub readonly allowance: Size,  // how many packets it may resend in each stripe, at each beat
   pub readonly schedule: Schedule,
   pub readonly relays: List<Relay>,  // by stripe
@@ -20,7 +20,7 @@ pub type Institute {
   claim every method { @feeds == old @feeds and @relays.size == old @relays.size }
   claim every method { @allowance == old @allowance and @schedule == old @schedule }
 
-pub fn Institute.new(schedule: Schedule, feeds: Strength, allowance: Size = 0) -> Institute {
+pub fn Institute.new(schedule: Schedule, feeds: Size, allowance: Size = 0) -> Institute {
   claim result.feeds == feeds and result.relays.size == schedule.stripes
   claim result.allowance == allowance and result.schedule == schedule
 

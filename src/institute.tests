@@ -1,7 +1,9 @@
+import ./strengths { untrusted }
+
 const two_stripes = Schedule { stripes: 2, packets: 10, playback_delay: 1s }
 
-fn Institute.hear_ask(edit self, from: Size, stripe: Size, strength: Strength) {
-  _ = @receive(Envelope { from, to: 0, stripe, message: :up(:ask(1, strength)) }, 0s)
+fn Institute.hear_ask(edit self, from: Size, stripe: Size, capacity: Size) {
+  _ = @receive(Envelope { from, to: 0, stripe, message: :up(:ask(1, untrusted(capacity))) }, 0s)
 }
 
 fn Institute.fed(self) -> List<(Size, Size)> { @broadcast(0).map(sent => (sent.stripe, sent.to)) }

@@ -1,11 +1,10 @@
 // Everything that's settled before a lecture is simulated.
 import ./network { Conditions }
-import ./protocol { Strength }
 import ./schedule { PacketNumber, Schedule, Stripe, sent_at }
 
 pub data Plan {
   schedule: Schedule,
-  feeds: Strength,              // the institute's capacity in each stripe
+  feeds: Size,                  // the institute's capacity in each stripe
   classrooms: List<Classroom>,  // center 1 is first
   lead_in: Duration,            // how long before the lecture the nodes start
   conditions: Conditions,
@@ -17,7 +16,7 @@ pub data Plan {
 pub fn Plan.allowance(self) -> Size { @repair else 0 }
 
 pub data Classroom {
-  capacity: Strength,
+  capacity: Size,
   stripe: Stripe,
   late_arrival: Duration? = none,
   departure: Departure? = none,
@@ -44,7 +43,7 @@ pub fn Classroom.attends(self, schedule: Schedule, number: PacketNumber) -> Bool
 
 // Assigns the stripes so that their trees get about the same number of places: the strongest center
 // goes first, and each one joins the stripe that has the fewest so far.
-pub fn enroll(capacities: [Strength], stripes: Size) -> List<Classroom> {
+pub fn enroll(capacities: [Size], stripes: Size) -> List<Classroom> {
   require stripes > 0
   claim result.size == capacities.size
   claim every at, room in result { room.capacity == capacities[at] and room.stripe < stripes }

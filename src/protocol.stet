@@ -5,8 +5,18 @@ import ./schedule { PacketNumber, Stripe }
 pub type NodeId = Size
 pub const institute_id: NodeId = 0
 
-// How many children a node can feed in one tree. A center that only watches a stripe has 0.
-pub type Strength = Size
+// What decides which of two centers gets a place in one tree.
+pub data Strength {
+  capacity: Size,  // how many children it can feed there
+}
+
+Strength is Ordered
+
+// The strength of a center that relays nothing in a tree. There's none weaker.
+pub const watcher = Strength { capacity: 0 }
+
+// The least strength that beats this one.
+pub fn Strength.next_up(self) -> Strength { Strength { ..self, capacity: @capacity + 1 } }
 
 // A center takes a new ticket each time it asks for a place, and both sides quote it from then on.
 // That's how they know a message that was delayed from an earlier attempt.
@@ -24,7 +34,7 @@ pub type Message =
 pub type ToParent =
   | ask(ticket: Ticket, strength: Strength)
   // A heartbeat, with the least strength that would win a place under the sender, if any would.
-  | report(ticket: Ticket, opening: Int?)
+  | report(ticket: Ticket, opening: Strength?)
   | leave(ticket: Ticket)
 
 // A center that has lost its place to a stronger one.

@@ -4,6 +4,7 @@
 // advertise.
 import ./protocol {
   Displaced, Envelope, NodeId, Route, Strength, Ticket, Timing, ToChild, ToParent, institute_id,
+  watcher,
 }
 import ./schedule { PacketNumber, Stripe }
 
@@ -11,7 +12,7 @@ pub data Child {
   id: NodeId,
   ticket: Ticket,
   strength: Strength,
-  opening: Int?,  // as the child last reported it
+  opening: Strength?,  // as the child last reported it
   heard_at: Duration,
 }
 
@@ -25,7 +26,7 @@ data Displacement { center: Displaced, by: NodeId, at: Duration, is_told: Bool }
 pub type Relay {
   pub readonly id: NodeId,
   pub readonly stripe: Stripe,
-  pub readonly capacity: Strength,
+  pub readonly capacity: Size,
   pub readonly allowance: Size,   // how many packets it may resend from one beat to the next
   pub readonly spent: Size = 0,   // how many it has resent since the last beat
   pub readonly resent: Size = 0,  // and how many in all
@@ -42,7 +43,7 @@ pub type Relay {
     every j in 0..i { @children[i].id != @children[j].id }
   }
 
-pub fn Relay.new(id: NodeId, stripe: Stripe, capacity: Strength, allowance: Size = 0) -> Relay {
+pub fn Relay.new(id: NodeId, stripe: Stripe, capacity: Size, allowance: Size = 0) -> Relay {
   Relay { id, stripe, capacity, allowance }
 }
 
@@ -150,7 +151,7 @@ pub fn Relay.receive(
   match message {
     :ask(ticket, strength) => {
       // Until it reports, a relay is taken to have a free place.
-      opening: Int? = if strength > 0 { 0 } else { none }
+      opening: Strength? = if strength.capacity > 0 { watcher } else { none }
       @answer(Child { id: from, ticket, strength, opening, heard_at: now }, ancestry)
     }
     :report(ticket, opening) => {
@@ -256,11 +257,11 @@ fn Relay.next_referral(edit self, strength: Strength) -> NodeId? {
 
 // The least strength that would win a place here or further down, if any would. A kept place counts
 // as open, so that its center can still be referred here if a message is lost.
-pub fn Relay.opening(self) -> Int? {
-  if @children.size < @capacity { return 0 }
+pub fn Relay.opening(self) -> Strength? {
+  if @children.size < @capacity { return watcher }
   @children
     .map(child => {
-      to_displace = child.strength + 1
+      to_displace = child.strength.next_up()
       if child.opening is some(below) { min(below, to_displace) } else { to_displace }
     })
     .min()

@@ -4,7 +4,7 @@ import ./lectures {
 import ./network { Conditions }
 import ./plan { Departure, Manner, enroll }
 import ./playback { Fate }
-import ./protocol { Message, Route }
+import ./protocol { Message, Route, watcher }
 import ./schedule { Schedule }
 
 // How many centers a tree could hold at the end, if every place were used.
@@ -98,7 +98,7 @@ test "each message of a tiny lecture arrives one latency after its cause" {
   var heard = List<(Duration, Message)>()
   _ = run_watched(plan, delivery => heard.push((delivery.at, delivery.envelope.message)))
   expect heard.sorted_by(((at, message)) => (at, "{message}")) == [
-    (30ms, :up(:ask(1, 0))),
+    (30ms, :up(:ask(1, watcher))),
     (60ms, :down(:advert(1, [0], none))),
     (130ms, :down(:packet(1, :live))),
     (230ms, :down(:advert(1, [0], none))),

@@ -105,7 +105,7 @@ pub fn Uplink.hear_displace(
 }
 
 // `opening` is what this center has to offer below it in this tree.
-pub fn Uplink.tick(edit self, opening: Int?, timing: Timing, now: Duration) -> List<Envelope> {
+pub fn Uplink.tick(edit self, opening: Strength?, timing: Timing, now: Duration) -> List<Envelope> {
   // A parent is kept until it has been silent for too long, and no longer.
   claim if old @link is :attached(parent) and now - parent.heard_at <= 800ms + timing.round_trip {
     @link == old @link

@@ -1,3 +1,5 @@
+import ./strengths { untrusted }
+
 const timing = Timing { round_trip: 100ms }
 
 // The uplink under test is center 9's, in stripe 2, with strength 3.
@@ -7,9 +9,9 @@ fn up(to: NodeId, message: ToParent) -> Envelope {
 
 // Has asked the institute with ticket 1, and then center 5 with ticket 2.
 fn asking_5() -> Uplink {
-  var uplink = Uplink.new(9, 2, 3)
-  expect uplink.tick(none, timing, 0s) == [up(0, :ask(1, 3))]
-  expect uplink.hear_turn_away(0, 1, 5, 0s) == [up(5, :ask(2, 3))]
+  var uplink = Uplink.new(9, 2, untrusted(3))
+  expect uplink.tick(none, timing, 0s) == [up(0, :ask(1, untrusted(3)))]
+  expect uplink.hear_turn_away(0, 1, 5, 0s) == [up(5, :ask(2, untrusted(3)))]
   uplink
 }
 
@@ -23,7 +25,7 @@ test "a center follows a referral, attaches and reports to its parent" {
   var uplink = under_5()
   expect uplink.parent() == 5
   expect uplink.ancestry() == [0, 4, 5, 9]
-  expect uplink.tick(1, timing, 200ms) == [up(5, :report(2, 1))]
+  expect uplink.tick(untrusted(1), timing, 200ms) == [up(5, :report(2, untrusted(1)))]
 }
 
 test "a center refuses an offer whose ancestry includes it" {
@@ -36,37 +38,37 @@ test "a center refuses an offer whose ancestry includes it" {
 
 test "a center leaves a parent whose ancestry comes to include it" {
   var uplink = under_5()
-  expect uplink.hear_advert(5, 2, [9, 7, 5], 0s) == [up(5, :leave(2)), up(4, :ask(3, 3))]
+  expect uplink.hear_advert(5, 2, [9, 7, 5], 0s) == [up(5, :leave(2)), up(4, :ask(3, untrusted(3)))]
   expect uplink.parent() is none
 }
 
 test "an orphan tries its ancestors, nearest first, and then starts over" {
   var uplink = under_5()
   expect uplink.tick(none, timing, 900ms) == [up(5, :report(2, none))]
-  expect uplink.tick(none, timing, 901ms) == [up(4, :ask(3, 3))]
+  expect uplink.tick(none, timing, 901ms) == [up(4, :ask(3, untrusted(3)))]
   expect uplink.tick(none, timing, 1001ms).is_empty()
-  expect uplink.tick(none, timing, 1002ms) == [up(0, :ask(4, 3))]
+  expect uplink.tick(none, timing, 1002ms) == [up(0, :ask(4, untrusted(3)))]
   expect uplink.hear_turn_away(0, 4, none, 1050ms).is_empty()
-  expect uplink.tick(none, timing, 1.2s) == [up(0, :ask(5, 3))]
+  expect uplink.tick(none, timing, 1.2s) == [up(0, :ask(5, untrusted(3)))]
 }
 
 test "a displaced center tries the one that displaced it" {
   var uplink = under_5()
-  expect uplink.hear_displace(5, 2, 8, 0s) == [up(8, :ask(3, 3))]
+  expect uplink.hear_displace(5, 2, 8, 0s) == [up(8, :ask(3, untrusted(3)))]
   expect uplink.parent() is none
 
   // That one has no place, so it goes on to its ancestors.
-  expect uplink.hear_turn_away(8, 3, none, 0s) == [up(4, :ask(4, 3))]
+  expect uplink.hear_turn_away(8, 3, none, 0s) == [up(4, :ask(4, untrusted(3)))]
 }
 
 test "a displaced center keeps asking a displacer that's cut off, but not for good" {
   var uplink = under_5()
   _ = uplink.hear_displace(5, 2, 8, 0s)
-  expect uplink.hear_turn_away(8, 3, 8, 850ms) == [up(8, :ask(4, 3))]
+  expect uplink.hear_turn_away(8, 3, 8, 850ms) == [up(8, :ask(4, untrusted(3)))]
   _ = uplink.tick(none, timing, 900ms)
-  expect uplink.hear_turn_away(8, 4, 8, 900ms) == [up(8, :ask(5, 3))]
+  expect uplink.hear_turn_away(8, 4, 8, 900ms) == [up(8, :ask(5, untrusted(3)))]
   _ = uplink.tick(none, timing, 901ms)
-  expect uplink.hear_turn_away(8, 5, 8, 901ms) == [up(4, :ask(6, 3))]
+  expect uplink.hear_turn_away(8, 5, 8, 901ms) == [up(4, :ask(6, untrusted(3)))]
 }
 
 test "a center doesn't wait for any other node that's cut off" {

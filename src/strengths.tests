@@ -1,0 +1,4 @@
+// Short ways to write a strength, for the tests of each kind of node.
+import ./protocol { Strength }
+
+pub fn untrusted(capacity: Size) -> Strength { Strength { capacity } }
