@@ -2,7 +2,7 @@
 // nodes only from the messages that it's given, and acts only by the ones that it returns.
 import ./playback { Fate, Playback }
 import ./protocol {
-  Envelope, NodeId, Strength, Timing, advertises_only, institute_id, resends, watcher,
+  Envelope, NodeId, Timing, advertises_only, institute_id, resends, strength_in_own_stripe, watcher,
 }
 import ./relay { Relay }
 import ./requester { Requester }
@@ -10,6 +10,7 @@ import ./schedule { Schedule, Stripe }
 import ./uplink { Uplink }
 
 pub type Center {
+  pub readonly is_trusted: Bool,
   pub readonly relay: Relay,
   pub readonly uplinks: List<Uplink>,        // by stripe
   pub readonly requesters: List<Requester>,  // by stripe, or none at all if repair is off
@@ -21,13 +22,15 @@ pub type Center {
     and every stripe, requester in @requesters { requester.stripe == stripe }
   // It has no strength in the other trees, so it can't displace anyone there.
   claim every stripe, uplink in @uplinks {
-    uplink.strength.capacity == if stripe == @relay.stripe { @relay.capacity } else { 0 }
+    uplink.strength.capacity == (if stripe == @relay.stripe { @relay.capacity } else { 0 })
+      and uplink.strength.is_trusted == (@is_trusted and uplink.strength.capacity > 0)
   }
   claim every method {
     @relay.id == old @relay.id
       and @relay.stripe == old @relay.stripe
       and @relay.capacity == old @relay.capacity
       and @relay.allowance == old @relay.allowance
+      and @is_trusted == old @is_trusted
   }
 
 pub fn Center.new(
@@ -37,9 +40,12 @@ pub fn Center.new(
   schedule: Schedule,
   allowance: Size = 0,
   arrival: Duration = 0s,
+  is_trusted: Bool = false,
 ) -> Center {
   require assigned < schedule.stripes
-  claim result.relay.id == id and result.relay.stripe == assigned
+  claim result.relay.id == id
+    and result.relay.stripe == assigned
+    and result.is_trusted == is_trusted
   claim result.relay.capacity == capacity and result.playback.schedule == schedule
   claim result.relay.allowance == allowance and result.relay.resent == 0
   claim every requester in result.requesters {
@@ -50,10 +56,12 @@ pub fn Center.new(
   claim every fates in result.playback.fates { not fates.has(:played) and not fates.has(:repaired) }
 
   repaired_stripes = if allowance > 0 { schedule.stripes } else { 0 }
+  strength = strength_in_own_stripe(capacity, is_trusted)
   Center {
+    is_trusted,
     relay: Relay.new(id, assigned, capacity, allowance),
     uplinks: List.filled_by(schedule.stripes, stripe => {
-      Uplink.new(id, stripe, if stripe == assigned { Strength { capacity } } else { watcher })
+      Uplink.new(id, stripe, if stripe == assigned { strength } else { watcher })
     }),
     requesters: List.filled_by(repaired_stripes, stripe => Requester.new(stripe, arrival)),
     playback: Playback.new(schedule),

@@ -1,5 +1,5 @@
 import ./protocol { Displaced, Route, ToChild, ToParent }
-import ./strengths { untrusted }
+import ./strengths { trusted, untrusted }
 
 const two_stripes = Schedule { stripes: 2, packets: 10, playback_delay: 1s }
 const timing = Timing { round_trip: 100ms }
@@ -44,6 +44,12 @@ test "a center passes on a resent packet as one that was resent further up" {
   expect center.receive(down(0, 7, 1, :packet(3, each(Route.resent, :resent_above))), 400ms)
     == [down(7, 8, 1, :packet(3, :resent_above))]
   expect center.playback.fates[1][3] == :repaired
+}
+
+test "a trusted center asks as one only in a stripe that it relays" {
+  (capacity, strength) = each((3, trusted(3)), (0, watcher))
+  var center = Center.new(7, 1, capacity, two_stripes, is_trusted: true)
+  expect center.tick(timing, 0s) == [up(7, 0, 0, :ask(1, watcher)), up(7, 0, 1, :ask(1, strength))]
 }
 
 test "a center takes no child in another stripe" {

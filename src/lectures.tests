@@ -7,14 +7,26 @@ pub type Stripes = Int where 1 <= it <= 4
 pub type Feeds = Int where 1 <= it <= 3
 pub type Capacity = Int where 0 <= it <= 6
 pub type Capacities = List<Capacity> where 1 <= it.size <= 16
-pub data School { stripes: Stripes, feeds: Feeds, capacities: Capacities, seed: u64 }
+
+pub data School {
+  stripes: Stripes,
+  feeds: Feeds,
+  capacities: Capacities,
+  seed: u64,
+  trust: List<Bool> = [],  // for center 1, 2 and so on; any others aren't trusted
+}
 
 // A lecture on a network that loses nothing, with time for the trees to form before it starts.
 pub fn calm_plan(school: School, seconds: Size) -> Plan {
+  var classrooms = enroll(school.capacities.map(capacity => Size(capacity)), school.stripes)
+  for at, is_trusted in school.trust.first_items(classrooms.size) {
+    classrooms[at].is_trusted = is_trusted
+  }
+
   Plan {
     schedule: Schedule { stripes: school.stripes, packets: seconds * 10, playback_delay: 1s },
     feeds: school.feeds,
-    classrooms: enroll(school.capacities.map(capacity => Size(capacity)), school.stripes),
+    classrooms,
     lead_in: 6s,
     conditions: Conditions { min_latency: 5ms, max_latency: 50ms, loss: 0.0 },
     seed: school.seed,

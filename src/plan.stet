@@ -18,6 +18,7 @@ pub fn Plan.allowance(self) -> Size { @repair else 0 }
 pub data Classroom {
   capacity: Size,
   stripe: Stripe,
+  is_trusted: Bool = false,
   late_arrival: Duration? = none,
   departure: Departure? = none,
 }
@@ -41,8 +42,8 @@ pub fn Classroom.attends(self, schedule: Schedule, number: PacketNumber) -> Bool
   @is_present(sent_at(number)) and @is_present(schedule.deadline(number))
 }
 
-// Assigns the stripes so that their trees get about the same number of places: the strongest center
-// goes first, and each one joins the stripe that has the fewest so far.
+// Assigns the stripes so that their trees get about the same number of places: the largest capacity
+// goes first, and each center joins the stripe that has the fewest so far.
 pub fn enroll(capacities: [Size], stripes: Size) -> List<Classroom> {
   require stripes > 0
   claim result.size == capacities.size

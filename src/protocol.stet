@@ -5,15 +5,23 @@ import ./schedule { PacketNumber, Stripe }
 pub type NodeId = Size
 pub const institute_id: NodeId = 0
 
-// What decides which of two centers gets a place in one tree.
+// What decides which of two centers gets a place in one tree. The fields are compared in order, so
+// trust outweighs any capacity.
 pub data Strength {
+  is_trusted: Bool,
   capacity: Size,  // how many children it can feed there
 }
 
 Strength is Ordered
 
 // The strength of a center that relays nothing in a tree. There's none weaker.
-pub const watcher = Strength { capacity: 0 }
+pub const watcher = Strength { is_trusted: false, capacity: 0 }
+
+// A center's strength in the stripe that it's assigned. With no capacity it's a watcher there too,
+// even if it's trusted, since it would have no place for a center that it displaced.
+pub fn strength_in_own_stripe(capacity: Size, is_trusted: Bool) -> Strength {
+  if capacity == 0 { watcher } else { Strength { is_trusted, capacity } }
+}
 
 // The least strength that beats this one.
 pub fn Strength.next_up(self) -> Strength { Strength { ..self, capacity: @capacity + 1 } }

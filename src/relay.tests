@@ -1,4 +1,4 @@
-import ./strengths { untrusted }
+import ./strengths { trusted, untrusted }
 
 const timing = Timing { round_trip: 100ms }
 
@@ -186,4 +186,56 @@ test "a relay that's cut off only names itself to a seeker that it has a place f
   var relay = keeping_relay([], 0)
   expect relay.receive(8, :ask(1, watcher), [1], 0s) == [down(8, :turn_away(1, 1))]
   expect relay.receive(5, :ask(1, watcher), [1], 0s) == [down(5, :turn_away(1, none))]
+}
+
+test "a trusted seeker displaces a child of any capacity that isn't trusted, and never the reverse" {
+  largest = untrusted(4_294_967_295)
+  var relay = full_relay([largest.capacity])
+  expect relay.hear(5, :ask(7, trusted(1))) == [
+    down(5, :advert(7, rooted, Displaced { id: 10, strength: largest })),
+    down(10, :displace(1, 5, none)),
+  ]
+  expect relay.hear(6, :ask(1, largest)) == [down(6, :turn_away(1, 5))]
+}
+
+test "between trusted centers, capacity decides, and an equal doesn't displace" {
+  var relay = Relay.new(1, 2, 1)
+  _ = relay.hear(5, :ask(1, trusted(2)))
+  capacity = each(1, 2, 3)
+  _ = relay.hear(6, :ask(1, trusted(capacity)))
+  expect relay.child_ids() == if capacity == 3 { [6] } else { [5] }
+}
+
+test "a child that isn't trusted is displaced before a smaller one that is" {
+  var relay = Relay.new(1, 2, 2)
+  _ = relay.hear(5, :ask(1, trusted(1))) + relay.hear(6, :ask(1, untrusted(9)))
+  _ = relay.hear(7, :ask(1, trusted(2)))
+  expect relay.child_ids() == [5, 7]
+}
+
+test "trust outweighs capacity for a kept place" {
+  (kept, seeker, is_taken) = each(
+    (untrusted(9), trusted(1), true),
+    (trusted(1), untrusted(9), false),
+    (trusted(1), trusted(1), false),
+    (trusted(1), trusted(2), true),
+  )
+  var relay = Relay.new(1, 2, 1)
+  relay.keep_place(Displaced { id: 8, strength: kept }, 1, 0s)
+  _ = relay.hear(5, :ask(1, seeker))
+  expect relay.has_child(5) == is_taken and relay.keeps_place_for(8) != is_taken
+}
+
+test "trust outweighs capacity for an opening" {
+  var relay = Relay.new(1, 2, 1)
+  _ = relay.hear(5, :ask(1, trusted(2)))
+  _ = relay.hear(5, :report(1, untrusted(10)))
+  expect relay.opening() == untrusted(10)
+  expect relay.hear(6, :ask(1, trusted(1))) == [down(6, :turn_away(1, 5))]
+
+  _ = relay.hear(5, :report(1, none))
+  expect relay.opening() == trusted(3)
+
+  _ = relay.hear(5, :report(1, trusted(2)))
+  expect relay.hear(6, :ask(2, each(untrusted(9), trusted(1)))) == [down(6, :turn_away(2, none))]
 }

@@ -13,11 +13,12 @@ pub type Simulation {
   pub readonly centers: List<Center>,  // center 1 is first
   network: Network,
 }
-  // Each node has the capacity, the stripe and the deadlines that the plan gives it, throughout.
+  // Each node has the capacity, stripe, trust and deadlines that the plan gives it, throughout.
   claim @centers.size == @plan.classrooms.size and every at, center in @centers {
     center.relay.id == at + 1
       and center.relay.capacity == @plan.classrooms[at].capacity
       and center.relay.stripe == @plan.classrooms[at].stripe
+      and center.is_trusted == @plan.classrooms[at].is_trusted
       and center.relay.allowance == @plan.allowance()
       and center.playback.schedule == @plan.schedule
   }
@@ -121,7 +122,15 @@ fn Simulation.new(plan: Plan) -> Simulation {
     centers: List.filled_by(plan.classrooms.size, at => {
       room = plan.classrooms[at]
       arrival = room.late_arrival else 0s
-      Center.new(at + 1, room.stripe, room.capacity, plan.schedule, plan.allowance(), arrival)
+      Center.new(
+        at + 1,
+        room.stripe,
+        room.capacity,
+        plan.schedule,
+        plan.allowance(),
+        arrival,
+        room.is_trusted,
+      )
     }),
     network: Network.new(plan.conditions, plan.seed),
   }
