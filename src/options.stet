@@ -23,6 +23,7 @@ pub data Options {
   max_latency: Positive = 60ms,  // the most time that a message takes
   loss: Percent = 0.0,  // the percentage of messages that are lost
   repair: u32?,  // how many packets a node may resend in a stripe, every 200ms
+  trust: List<Count>,  // a center outranks those that aren't trusted, in the stripe that it relays
   arrive: List<(Count, NotNegative)>,  // a center is away until this time
   crash: List<(Count, NotNegative)>,  // a center falls silent at this time
   leave: List<(Count, NotNegative)>,  // a center says goodbye and goes at this time
@@ -35,6 +36,7 @@ pub Options is cli.Cli {
   capacity as "--capacity N,N,...",
   loss as "--loss PERCENT",
   repair as "--repair N",
+  trust as "--trust CENTER",
   arrive as "--arrive CENTER=TIME",
   crash as "--crash CENTER=TIME",
   leave as "--leave CENTER=TIME"
@@ -111,9 +113,12 @@ pub fn Options.plan(self) -> Plan {
     and (@repair is none or @delay <= 60s)
   claim if not is_within_limits { fails and enroll never called }
 
-  // Apart from that, only a center's coming or going can be refused.
+  // Apart from that, only a center's coming or going can be refused, or trust in one that isn't
+  // there.
+  spec trusts_a_stranger = any center in @trust { center > @centers.value }
+  claim if trusts_a_stranger { fails }
   claim if is_within_limits and @arrive.is_empty() and @crash.is_empty() and @leave.is_empty() {
-    succeeds
+    succeeds or trusts_a_stranger
   }
 
   @check_size()
@@ -138,6 +143,11 @@ pub fn Options.plan(self) -> Plan {
 
       room.departure = Departure { at, manner }
     }
+  }
+
+  for center in @trust {
+    @check_center("trust", center)
+    classrooms[center - 1].is_trusted = true
   }
 
   Plan {
@@ -174,11 +184,14 @@ fn Options.check_size(self) {
   }
 }
 
-fn Options.check_event(self, option: Str, center: Count, at: Duration) {
+fn Options.check_center(self, option: Str, center: Count) {
   if center > @centers.value {
     fail Conflict { message: "--{option}: there's no center {center}" }
   }
+}
 
+fn Options.check_event(self, option: Str, center: Count, at: Duration) {
+  @check_center(option, center)
   if at >= @length {
     fail Conflict { message: "--{option}: the lecture is over by {at}" }
   }

@@ -13,6 +13,7 @@ test "each option reaches its own part of the plan" {
     max_latency: 80ms,
     loss: 1.5,
     repair: 7,
+    trust: [4, 3, 4],
     arrive: [(2, 1s), (5, 500ms)],
     crash: [(5, 500ms)],
     leave: [(3, 2s)],
@@ -25,8 +26,13 @@ test "each option reaches its own part of the plan" {
     classrooms: [
       Classroom { capacity: 4, stripe: 0 },
       Classroom { capacity: 0, stripe: 1, late_arrival: 1s },
-      Classroom { capacity: 4, stripe: 1, departure: Departure { at: 2s, manner: :leave } },
-      Classroom { capacity: 0, stripe: 1 },
+      Classroom {
+        capacity: 4,
+        stripe: 1,
+        is_trusted: true,
+        departure: Departure { at: 2s, manner: :leave },
+      },
+      Classroom { capacity: 0, stripe: 1, is_trusted: true },
       Classroom {
         capacity: 4,
         stripe: 0,
@@ -50,6 +56,7 @@ test "a run that's exactly at a limit is allowed" {
     lead_in: 24h,
     delay: 60s,
     repair: 0,
+    trust: [],
     arrive: [],
     crash: [],
     leave: [],

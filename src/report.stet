@@ -153,6 +153,7 @@ fn timeline(room: Classroom, playback: Playback, packets_per_mark: Size) -> Text
 
 fn note(room: Classroom) -> Text {
   var notes = List<Text>()
+  if room.is_trusted { notes.push("trusted") }
   if room.late_arrival is some(at) { notes.push("arrived at {at}") }
   if room.departure is some(departure) {
     notes.push(match departure.manner {
