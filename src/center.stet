@@ -84,10 +84,20 @@ spec fn line_down_to(center: Center) -> [NodeId] {
   }
 }
 
+// Whether each request for a place gives the center's own strength in that stripe.
+spec fn asks_truthfully(center: Center, sent: [Envelope]) -> Bool {
+  every envelope in sent {
+    if envelope.message is :up(:ask(_, strength)) {
+      center.uplinks.get(envelope.stripe) is some(uplink) and strength == uplink.strength
+    }
+  }
+}
+
 pub fn Center.receive(edit self, envelope: Envelope, now: Duration) -> List<Envelope> {
   require envelope.stripe < @uplinks.size
   claim is_parent_only_in(@relay.stripe, result)
   claim every sent in result { sent.from == @relay.id }
+  claim asks_truthfully(self, result)
 
   // Trouble in one tree doesn't spread to another.
   claim every sent in result { sent.stripe == envelope.stripe }
@@ -313,6 +323,7 @@ pub fn Center.tick(edit self, timing: Timing, now: Duration) -> List<Envelope> {
   claim @playback == old @playback and identical(@requesters, old @requesters)
   claim @relay.spent == old @relay.spent and @relay.resent == old @relay.resent
   claim advertises_only(line_down_to(old self), result)
+  claim asks_truthfully(self, result)
 
   // Time passing can cost a center a parent, but can't give it one or change an ancestry.
   claim @uplinks.size == old @uplinks.size and every stripe, uplink in @uplinks {

@@ -100,6 +100,13 @@ pub fn Options.plan(self) -> Plan {
       and result.repair == @repair.map(allowance => Size(allowance))
   }
 
+  // Just the centers that were named are trusted.
+  claim if succeeds {
+    every at, room in result.classrooms {
+      room.is_trusted == any center in @trust { center == at + 1 }
+    }
+  }
+
   // The length is rounded up to a whole packet.
   claim if succeeds {
     0 <= result.schedule.packets * 100_000 - @length.micros() < 100_000

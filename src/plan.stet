@@ -48,6 +48,7 @@ pub fn enroll(capacities: [Size], stripes: Size) -> List<Classroom> {
   require stripes > 0
   claim result.size == capacities.size
   claim every at, room in result { room.capacity == capacities[at] and room.stripe < stripes }
+  claim every room in result { not room.is_trusted }
 
   var classrooms = capacities.map(capacity => Classroom { capacity, stripe: 0 })
   var places = List.filled(stripes, 0)

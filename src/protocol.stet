@@ -20,11 +20,21 @@ pub const watcher = Strength { is_trusted: false, capacity: 0 }
 // A center's strength in the stripe that it's assigned. With no capacity it's a watcher there too,
 // even if it's trusted, since it would have no place for a center that it displaced.
 pub fn strength_in_own_stripe(capacity: Size, is_trusted: Bool) -> Strength {
+  claim result.capacity == capacity and result.is_trusted == (is_trusted and capacity > 0)
+
+  // Whoever can displace even the weakest center can feed one.
+  claim if result > watcher { capacity > 0 }
+
   if capacity == 0 { watcher } else { Strength { is_trusted, capacity } }
 }
 
 // The least strength that beats this one.
 pub fn Strength.next_up(self) -> Strength { Strength { ..self, capacity: @capacity + 1 } }
+
+// Trust decides between two centers, and capacity only if they're trusted alike.
+pub proof fn trust_outweighs_capacity(a: Strength, b: Strength) {
+  claim (a > b) == if a.is_trusted == b.is_trusted { a.capacity > b.capacity } else { a.is_trusted }
+}
 
 // A center takes a new ticket each time it asks for a place, and both sides quote it from then on.
 // That's how they know a message that was delayed from an earlier attempt.

@@ -137,6 +137,23 @@ pub fn Relay.receive(
     }
   }
 
+  // A trusted seeker is only ever referred to a trusted child. That keeps it from hanging under a
+  // center that isn't trusted, since the only others that it asks are the institute, its former
+  // ancestors and a center that displaced it.
+  claim if may_join and message is :ask(_, strength) and strength.is_trusted {
+    every sent in result {
+      if sent.message is :down(:turn_away(_, some(next))) {
+        any child in @children { child.id == next and child.strength.is_trusted }
+      }
+    }
+  }
+
+  // A child counts as being as strong as it said that it was.
+  claim every child in @children {
+    (any before in old @children { before.id == child.id and before.strength == child.strength })
+      or (child.id == from and message is :ask(_, strength) and child.strength == strength)
+  }
+
   // Asking for its place or reporting on it breaks a child's silence, and nothing else does.
   claim every child in @children {
     is_heard = child.id == from and match message {
