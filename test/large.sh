@@ -27,3 +27,23 @@ awk -v top="$top" '
 # With the largest allowance and the longest delay, that crash costs nobody anything, even with loss.
 "$PROGRAM" $lecture --crash "$top=2s" --loss 1 --repair 4294967295 --delay 60s > out
 [ "$(tail -n 1 out)" = "Classrooms with no gap: 1999 of 1999" ] || { tail -n 2 out; exit 1; }
+
+# Trust goes to a hundred of the smallest relays, and the trees still reach everyone.
+"$PROGRAM" $lecture $(seq -f '--trust %g' 3 3 300) > out
+[ "$(grep -c '^Stripe . reaches 2000 of 2000$' out)" = 4 ] || { echo "a tree is short"; exit 1; }
+
+# Each of them hangs under the institute or another of them, in the stripe that it relays.
+awk '
+  $1 == "Stripe" { stripe = $2 }
+  $3 == "->" { for (i = 4; i <= NF; i++) parent[stripe, $i] = $1 }
+  $NF == "trusted" { relays[$1] = $2 }
+  END {
+    for (center in relays) {
+      trusted++
+      above = parent[relays[center], center]
+      if (above != "institute" && !(above in relays)) { wrong++ }
+    }
+    print trusted + 0 " trusted, " wrong + 0 " under a center that is not"
+    exit !(trusted == 100 && wrong == 0)
+  }
+' out
