@@ -51,6 +51,15 @@ A run is refused, with exit code 2, for the first of these limits that it breaks
 
 There's no limit on running time. Time and memory grow with centers × stripes × length. 10,000 centers for two minutes take about a minute and 70 MB, and a run at the fourth limit takes at least 1 GB. A node with thousands of children, or a chain of thousands of relays, makes a run several times slower.
 
+## Trusting a center
+`--trust CENTER`, which can be repeated, moves a center toward the institute in the stripe that it relays, where it never hangs under a center that isn't trusted. With the default options, `--crash 10=10s` gives nine classrooms a gap, since center 10 hangs directly under the institute. If two other centers in that stripe are trusted, they get the institute's places, and only one classroom has a gap:
+
+    tmp/main --crash 10=10s --trust 1 --trust 19
+
+Between trusted centers, capacity decides. In the other stripes a trusted center is a watcher like any other, and trust doesn't change its stripe or its capacity. Its `note` begins with `trusted`. Trusting small centers makes a tree deeper, and a large center that isn't trusted can still have many classrooms below it.
+
+A center of capacity 0 relays nothing, so trusting it only changes its note. If it could displace another center, that one might have nowhere to go.
+
 ## Sending lost packets again
 With `--repair N`, a center asks its parents for overdue packets at each beat, which is five times a second, until their deadlines pass. From one beat to the next, each center may resend N packets on top of feeding its children, and the institute N in each stripe. Add `--repair 2 --delay 2s` to the run above, and the crash costs nobody a packet:
 
@@ -81,7 +90,7 @@ Stripes are assigned once, by a quick rule, which can leave a stripe short of pl
 
 After that, a node knows only what its neighbors tell it.
 - **Finding a parent.** A center asks the institute for a place in each tree. A full node refers it to a child that has reported an opening in its branch.
-- **Displacing.** A full node gives its weakest child's place to a seeker that can feed more, and sends that child to the seeker. If the seeker has a free place, it keeps one for that child, and only a stronger center can take it first. If the child doesn't come, the place opens after about a second.
+- **Displacing.** A full node gives its weakest child's place to a stronger seeker, and sends that child to the seeker. A trusted relay is stronger than any center that isn't trusted, and otherwise the one that can feed more is. If the seeker has a free place, it keeps one for that child, and only a stronger center can take it first. If the child doesn't come, the place opens after about a second.
 - **Reattaching.** Parents advertise their ancestry five times a second, and children report back. An orphan keeps its own children, and asks its former ancestors, nearest first.
 
 Those rules are in src/relay.stet (a parent's side), src/uplink.stet (a child's side), src/center.stet and src/institute.stet. src/simulation.stet runs them over src/network.stet.
@@ -95,6 +104,8 @@ Of one node, for any messages in any order:
 - A center advertises the ancestry that it last accepted from its parent, with itself added, or just itself if it has no parent. The institute advertises just itself.
 - A center never takes or keeps a parent on an advert whose ancestry includes the center. It takes no new child that's in its own ancestry, and none while that ancestry doesn't start at the institute. A loop can still form on stale ancestry, and that it's then broken is only tested.
 - In a stripe that it relays, a node gives any other seeker a place if one is free and not kept, or if a child is weaker. A seeker displaces a child only if it's stronger and no such place is free. The child is then sent to the seeker, and the seeker is told whom it displaced. That the weakest child is the one to go, and that both are told again later, are only tested.
+- A center asks for a place with its true strength, and counts as trusted exactly if it's trusted, is in its own stripe and can feed a child. Trust outweighs any capacity, and between centers that are trusted alike, capacity decides. A center that can feed nobody is never the stronger one.
+- When a node that isn't cut off turns a trusted seeker away, it refers it only to a trusted child, if to anyone. That a trusted relay never hangs under a center that isn't trusted is only tested, and so is which openings a seeker is referred to.
 - A center that first hears that its latest request displaced another keeps a free place for it, if it has one. Only that center can take the place, or a stronger one when no other is free, and neither is refused unless the relay is cut off or hangs under it. That the displaced center comes for the place in time, and that a stronger one passes it on, are only tested.
 - At a beat, a kept place lapses exactly if it was kept more than 800ms and a round trip ago. No message extends it.
 - A center marks a packet as played exactly when its first copy arrives by the deadline. Any other packet that arrives is marked late, and a mark never changes.
@@ -106,8 +117,8 @@ Of one node, for any messages in any order:
 - A packet is marked as repaired exactly when its first copy is in time and says that it was resent. A relay's copies say so exactly if its own did.
 
 Of a whole run:
-- Options that are over a limit are refused before any center is enrolled, and no run is started with them. Options within the limits are only refused for an arrival or a departure. That starts from the options as they were read, and which limit the message names is only tested.
-- The plan has the capacities, feeds, stripe count, delay, length and allowance that the options give. Each node has its capacity, allowance, stripe and deadlines from that plan, from start to end.
+- Options that are over a limit are refused before any center is enrolled, and no run is started with them. Options within the limits are only refused for an arrival, a departure or a `--trust` that names no center, and that last one always is. That starts from the options as they were read, and which limit the message names is only tested.
+- The plan has the capacities, feeds, stripe count, delay, length and allowance that the options give, and trusts just the centers that they name. Each node has its capacity, allowance, stripe, trust and deadlines from that plan, from start to end.
 - No center acts as a parent outside its planned stripe, and no node sends more copies of a packet at once than its planned capacity, or resends more packets at once than the allowance. That the institute sends each packet just once, and on time, is only tested.
 - Without `--repair`, or with 0, nobody asks for a packet or resends one.
 - A center is given only messages that are addressed to it, each with the time at which the network delivered it. That the network's times are right is only tested.
@@ -117,10 +128,12 @@ Of the report:
 - The links that the trees are drawn from are exactly those that both ends agree on, between nodes that remain, and they keep to the planned capacities and stripes. Who remains, and the drawing itself with its counts, are only tested.
 
 ## What's only tested
+The generated lectures in these tests trust some, all or none of their centers.
 - On a network that loses nothing, with latencies of up to 2s, one departure costs the others no packet outside the stripe that it relayed.
 - On such a network, when one center arrives while things are quiet, every center that had a stripe gets it back.
 - On such a network, each tree comes to hold as many centers as it has places for. On a fast one, that's tested after many departures too.
 - With up to 60% loss, and centers coming and going, the printed rows agree with a plain model that takes all but `resent` from the traffic, and the printed trees agree with the nodes' own links.
+- With up to 60% loss, and centers coming and going, no trusted relay is offered a place in its own stripe below a center that isn't trusted. Trusting every center gives the same run as trusting none.
 - If the trees have settled, the network loses nothing and no center comes or goes, nothing is resent.
 - With up to 60% loss, and centers coming and going, no node resends more than its allowance from one beat to the next. Asking goes on until the last deadline, and only packets and requests for them are delivered after the lecture ends.
 - `--repair 0` gives the same traffic as no `--repair`. With 100 centers for two minutes at 1% loss, `--repair 2 --delay 2s` leaves at least 95 with no gap.
