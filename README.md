@@ -96,31 +96,34 @@ After that, a node knows only what its neighbors tell it.
 Those rules are in src/relay.stet (a parent's side), src/uplink.stet (a child's side), src/center.stet and src/institute.stet. src/simulation.stet runs them over src/network.stet.
 
 ## What's proved
-The proofs are about calls that return. None says that a run ends, or that it has enough memory.
+The proofs are about calls that return. None says that a run ends, that it has enough memory, or that any classroom gets the lecture. That each message which isn't lost reaches its node, and that each reply is sent, are only tested.
+
+A *seeker* is a center that's asking for a place. An *advert* is a parent's message that gives or confirms a place, and lists its ancestry. A node is *cut off* if its ancestry doesn't start at the institute. A *beat* comes every 200ms, and a *round trip* is twice `--max-latency`.
 
 Of one node, for any messages in any order:
 - No center has more children and kept places together than its capacity, and the institute never has more than its feeds in a stripe.
 - A center acts as a parent only in its assigned stripe. It sends the first copy of each of those packets to each child, and uploads no other packet unless it's asked to resend it.
 - A center advertises the ancestry that it last accepted from its parent, with itself added, or just itself if it has no parent. The institute advertises just itself.
-- A center never takes or keeps a parent on an advert whose ancestry includes the center. It takes no new child that's in its own ancestry, and none while that ancestry doesn't start at the institute. A loop can still form on stale ancestry, and that it's then broken is only tested.
-- In a stripe that it relays, a node gives any other seeker a place if one is free and not kept, or if a child is weaker. A seeker displaces a child only if it's stronger and no such place is free. The child is then sent to the seeker, and the seeker is told whom it displaced. That the weakest child is the one to go, and that both are told again later, are only tested.
-- A center asks for a place with its true strength, and counts as trusted exactly if it's trusted, is in its own stripe and can feed a child. Trust outweighs any capacity, and between centers that are trusted alike, capacity decides. A center that can feed nobody is never the stronger one.
-- When a node that isn't cut off turns a trusted seeker away, it refers it only to a trusted child, if to anyone. That a trusted relay never hangs under a center that isn't trusted is only tested, and so is which openings a seeker is referred to.
-- A center that first hears that its latest request displaced another keeps a free place for it, if it has one. Only that center can take the place, or a stronger one when no other is free, and neither is refused unless the relay is cut off or hangs under it. That the displaced center comes for the place in time, and that a stronger one passes it on, are only tested.
+- A center never takes or keeps a parent on an advert whose ancestry includes the center. It takes no new child that's in its own ancestry, and none while it's cut off. A loop can still form on stale ancestry, and that it's then broken is only tested.
+- In its own stripe, a center gives a seeker a place if one is free and not kept, or if a child is weaker, unless the center is cut off or hangs under that seeker. That the institute gives places too is only tested.
+- A seeker displaces a child only if it's stronger, and every place is taken or kept. The child is then sent to the seeker, and the seeker is told whom it displaced. That the weakest child is the one to go, and that both are told again later, are only tested.
+- A center asks for a place with its true strength. Trust counts in its own stripe, if it can feed a child, and nowhere else. It outweighs any capacity, and if both centers are trusted or neither is, capacity decides. A center that can feed nobody is never the stronger one.
+- When a full node refers a trusted seeker to an opening further down, it's always to a trusted child. That a trusted relay never hangs under a center that isn't trusted is only tested. So are which opening is picked, and where a seeker is sent if its kept place was taken or the node is cut off.
+- When a relay first hears that it has displaced a center, it keeps a free place for that center, if it has one. Only that center can take the place, or a stronger one when no other place is free. Neither is refused, unless the relay is cut off or hangs under the one that asks. That the displaced center comes for the place in time, and that a stronger one passes it on, are only tested.
 - At a beat, a kept place lapses exactly if it was kept more than 800ms and a round trip ago. No message extends it.
 - A center marks a packet as played exactly when its first copy arrives by the deadline. Any other packet that arrives is marked late, and a mark never changes.
 - A message about one stripe doesn't change a center's links in another, or make it send anything in another.
 - At a beat, a node drops a neighbor exactly if it was last heard more than 800ms and a round trip ago. A parent is heard by its packets and adverts, and a child by its requests for a place and its reports, but not by its requests for packets. That each beat comes with the right time and round trip is only tested.
 - Apart from such a silence, a center loses its parent only if that parent turns it away or advertises a loop.
 - A node resends only to its own child, in a stripe that it relays. It sends the first of the requested packets that it holds and whose deadlines haven't passed, as many as its allowance has room for. Each is counted and taken from the allowance, and passing on a first copy takes nothing. That the allowance is renewed just once a beat is only tested.
-- A center asks only its present parent, and only for packets that it lacks. It picks exactly those that are overdue for its depth and not past their deadlines, earliest first, apart from any that it asked for within a round trip, and any from before it arrived that no child has asked it for. That the request is then sent, and that the center is given the right arrival time, are only tested.
+- A center asks only its present parent, and only for packets that it lacks. It picks those that are overdue for its depth and not past their deadlines, earliest first. It skips just two kinds: those that it asked for within a round trip, and those from before it arrived that no child has asked it for. That the request is then sent, and that the center is given the right arrival time, are only tested.
 - A packet is marked as repaired exactly when its first copy is in time and says that it was resent. A relay's copies say so exactly if its own did.
 
 Of a whole run:
-- Options that are over a limit are refused before any center is enrolled, and no run is started with them. Options within the limits are only refused for an arrival, a departure or a `--trust` that names no center, and that last one always is. That starts from the options as they were read, and which limit the message names is only tested.
-- The plan has the capacities, feeds, stripe count, delay, length and allowance that the options give, and trusts just the centers that they name. Each node has its capacity, allowance, stripe, trust and deadlines from that plan, from start to end.
+- Options that are over a limit are refused before any center is enrolled, and no run is started with them. A `--trust` that names no center is refused too. Any other run is accepted if it has no `--arrive`, `--crash` or `--leave`, and with those, that's only tested. So are reading the options, and which limit the message names.
+- The plan has the capacities, feeds, stripe count, delay and length that the options give, and trusts just the centers that they name. Each node has its capacity, allowance, stripe, trust and deadlines from that plan, from start to end. That the run uses the given loss, latencies, lead-in, seed, arrivals and departures is only tested.
 - No center acts as a parent outside its planned stripe, and no node sends more copies of a packet at once than its planned capacity, or resends more packets at once than the allowance. That the institute sends each packet just once, and on time, is only tested.
-- Without `--repair`, or with 0, nobody asks for a packet or resends one.
+- With no allowance, nobody asks for a packet or resends one. That the allowance is the N of `--repair N`, and 0 without that option, is only tested.
 - A center is given only messages that are addressed to it, each with the time at which the network delivered it. That the network's times are right is only tested.
 
 Of the report:
@@ -130,7 +133,7 @@ Of the report:
 ## What's only tested
 The generated lectures in these tests trust some, all or none of their centers.
 - On a network that loses nothing, with latencies of up to 2s, one departure costs the others no packet outside the stripe that it relayed.
-- On such a network, when one center arrives while things are quiet, every center that had a stripe gets it back.
+- On such a network, when one center arrives while things are quiet, every center that had a stripe gets it back, given enough `--delay`. A center that's pushed further down a tree can otherwise be late from then on.
 - On such a network, each tree comes to hold as many centers as it has places for. On a fast one, that's tested after many departures too.
 - With up to 60% loss, and centers coming and going, the printed rows agree with a plain model that takes all but `resent` from the traffic, and the printed trees agree with the nodes' own links.
 - With up to 60% loss, and centers coming and going, no trusted relay is offered a place in its own stripe below a center that isn't trusted. Trusting every center gives the same run as trusting none.
