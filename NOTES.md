@@ -1,7 +1,7 @@
 # Notes
 
 ## Open questions about the spec
-- **Should `--trust` do anything for a center of capacity 0?** Trust was asked to outrank other centers "whatever their capacities", but such a center has no place to offer the one that it displaces. In `--centers 3 --stripes 1 --feeds 1 --capacity 2,0,0 --trust 3 --arrive 3=1s`, it would take the institute's only place and leave both others dark for good, against rules 6 and 7. Even displacing a watcher breaks rule 7 in a full tree, and no node knows whether the displaced center would find a place elsewhere. So those rules win: it stays a watcher, and only its note says `trusted`. The other choice would be to refuse the option for it.
+None.
 
 ## Rules that must always hold
 1. My center never has more children than its upload capacity allows, and nor does the institute.
@@ -9,7 +9,7 @@
 3. My center refuses a parent whose advertised ancestry includes my center.
 4. A packet that reaches me late never counts as played, and one that reaches me in time counts once.
 5. When one center departs, I lose at most one stripe: the one that it relayed.
-6. Once things are quiet, I get every stripe that has a place to spare.
+6. On a network that loses nothing, once things are quiet, I get every stripe that has a place to spare. With loss, a spare place may never be found.
 7. On a network that loses nothing, when one center arrives while things are quiet, I have every stripe that I had again once things are quiet.
 8. A place that's kept for a displaced center counts against its relay's capacity, and is never kept for good.
 9. A run over a limit is refused before it takes any memory to speak of, and no run within the limits is refused for its size.
@@ -22,9 +22,11 @@
 ## Other rules
 - Each stripe has ten packets a second, and the length is rounded up to a whole packet.
 - A packet's deadline is `--delay` after the institute sends it. One that arrives exactly then is in time.
+- Having a stripe means being connected in its tree. An arrival, or trust, may push a classroom deep enough to be late.
 - Lost packets are only sent again with `--repair`. A late packet is still passed on, so it shows as late further down too.
 - Stripes are assigned once, before the start, and with no search: largest capacity first, trusted or not, each to the stripe with the least capacity so far. So a stripe that loses too many relays stays short of places.
 - In its own stripe, a trusted relay is stronger than every center that isn't trusted. Otherwise, the stronger is the one that can feed more children in that stripe. A center that only watches a stripe can feed none, so every relay is stronger than it, and trust does nothing for it there.
+- A trusted center of capacity 0 stays a watcher, and only its note says `trusted`.
 - A `--trust` that names no center is refused after the limits, the arrivals and the departures have been checked.
 - A kept place is timed as a silent child's is, from when the seeker first hears that it displaced someone. It lapses then even if the displaced center has settled elsewhere long before.
 - A stronger seeker takes a kept place only if none is free and no child is weaker than the center that it's kept for. That counts as displacing the center, so the seeker keeps a place for it in turn.
