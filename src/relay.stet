@@ -118,6 +118,28 @@ pub fn Relay.receive(
     }
   }
 
+  // A center whose kept place goes to another is remembered, along with the one that took it.
+  claim every place in old @kept {
+    @kept.has(place) or from == place.center.id or any recent in @displacements {
+      recent.center == place.center and recent.by == from and not recent.is_told
+    }
+  }
+
+  // When it comes for that place, it's never left with nowhere to go, even if this relay is cut off.
+  // It gets another place, or is told to ask again, or is sent to a center that took its place.
+  spec is_expected = any recent in old @displacements {
+    recent.center.id == from and not recent.is_told
+  }
+
+  claim if is_expected and message is :ask(ticket, _) and not ancestry.has(from) {
+    @feeds(from) or (result.size == 1 and result[0].to == from and match result[0].message {
+      :down(:turn_away(quoted, instead)) => quoted == ticket and instead == @id
+      :down(:displace(quoted, by, _)) =>
+        quoted == ticket and any recent in @displacements { recent.center.id == from and recent.by == by }
+      else => false
+    })
+  }
+
   // No request makes it keep a place, or keep one for longer.
   claim every place in @kept { (old @kept).has(place) }
 

@@ -242,11 +242,16 @@ fn lost_to_arrival(
   plan.lead_in = 6s + longest * 60
   plan.schedule.packets = (3s + longest * 30).ms() / 100
   for id in newcomers { plan.classrooms[id - 1].late_arrival = 0s }
+  gone_dark(plan)
+}
+
+// Each center and stripe that was connected as the lecture began, but didn't play its last packet.
+fn gone_dark(plan: Plan) -> List<(NodeId, Stripe)> {
   before = run(Plan { ..plan, schedule: Schedule { ..plan.schedule, packets: 0 } })
   ended = run(plan)
 
   var lost = List<(NodeId, Stripe)>()
-  for stripe in 0..school.stripes {
+  for stripe in 0..plan.schedule.stripes {
     for id in before.connected(stripe) {
       if ended.center(id).playback.fates[stripe].last() != Fate.played { lost.push((id, stripe)) }
     }
@@ -283,6 +288,65 @@ test "a displaced watcher keeps its stripe when a stronger newcomer takes its ke
     school = School { stripes: 1, feeds: 1, capacities: [1, 1, 0, 0, 0, 0], seed: u64(seed) }
     expect lost_to_arrival(school, [1, 2], longest).is_empty()
   }
+}
+
+type RelayCapacity = Int where 1 <= it <= 3
+data Volunteer { capacity: RelayCapacity, is_trusted: Bool }
+type Residents = List<Volunteer> where it.size <= 3
+type Newcomers = List<Volunteer> where 2 <= it.size <= 8
+
+// One stripe, which is quiet until the newcomers arrive at 0s. It has three watchers too many even
+// with them, so a classroom that loses hold of its place is unlikely to find another.
+fn crowded_plan(
+  newcomers: [Volunteer],
+  residents: [Volunteer],
+  longest: Duration,
+  seed: u64,
+) -> Plan {
+  relays = newcomers + residents
+  watchers = List.filled(relays.sum(relay => relay.capacity - 1) + 4, Size(0))
+  var classrooms = enroll(relays.map(relay => Size(relay.capacity)) + watchers, 1)
+  for at, relay in relays { classrooms[at].is_trusted = relay.is_trusted }
+  for at in 0..newcomers.size { classrooms[at].late_arrival = 0s }
+  Plan {
+    schedule: Schedule { stripes: 1, packets: (3s + longest * 40).ms() / 100, playback_delay: 1m },
+    feeds: 1,
+    classrooms,
+    lead_in: 3s + longest * 30,
+    conditions: Conditions { min_latency: 1ms, max_latency: longest, loss: 0.0 },
+    seed,
+  }
+}
+
+test "whoever had a stripe has it again after several relays arrive" (
+  newcomers: Newcomers,
+  residents: Residents,
+  longest: Millis,
+  seed: u64,
+) {
+  var plan = crowded_plan(newcomers, residents, longest * 1ms, seed)
+  gap = each(0ms, 70ms, longest * 1ms)
+  for at in 0..newcomers.size { plan.classrooms[at].late_arrival = gap * at }
+  expect gone_dark(plan).is_empty()
+}
+
+test "a classroom keeps its stripe however the messages of a few unequal newcomers cross" {
+  newcomers = [1, 1, 1, 2, 3].map(capacity => Volunteer { capacity, is_trusted: false })
+  longest = each(60ms, 400ms)
+  for seed in 1..=100 {
+    expect gone_dark(crowded_plan(newcomers, [], longest, u64(seed))).is_empty()
+  }
+}
+
+// This is the longest wait for so few: each newcomer displaces the one before, and they get their
+// places back one round trip apart, with the classroom last.
+test "a classroom waits out as many as eleven newcomers that displace each other in turn" {
+  count = each(2, 5, 11)
+  var plan = crowded_plan([], [], 1s, 1)
+  plan.conditions.min_latency = 1s
+  plan.classrooms = enroll(List.filled_by(count, at => Size(at + 1)) + List.filled(60, Size(0)), 1)
+  for at in 0..count { plan.classrooms[at].late_arrival = beat * at }
+  expect gone_dark(plan).is_empty()
 }
 
 test "a place that's kept for a center that has crashed goes to one that was waiting" (seed: u64) {
