@@ -10,14 +10,13 @@ None.
 4. A packet that reaches me late never counts as played, and one that reaches me in time counts once.
 5. When one center departs, I lose at most one stripe: the one that it relayed.
 6. On a network that loses nothing, once things are quiet, I get every stripe that has a place to spare. With loss, a spare place may never be found.
-7. On a network that loses nothing, when one center arrives while things are quiet, I have every stripe that I had again once things are quiet.
+7. When centers arrive while things are quiet, and nobody departs, I get back every stripe that I had, if no message is lost. README.md gives the limit for a crowd.
 8. A place that's kept for a displaced center counts against its relay's capacity, and is never kept for good.
 9. A run over a limit is refused before it takes any memory to speak of, and no run within the limits is refused for its size.
 10. A node resends only packets that it holds, in a stripe that it relays, to its own children, and never more than its allowance from one beat to the next.
 11. On a network that loses nothing, if the trees have settled before the lecture and no center comes or goes, nothing is resent.
-12. Without `--repair`, nobody asks for a packet or resends one, and a seed gives the report that it gave before there was such an option. `--repair 0` is that same run, reported in the new form.
+12. Without `--repair`, nobody asks for a packet or resends one. `--repair 0` is that same run, seed for seed, reported with repair's columns.
 13. In its own stripe, a trusted relay never hangs under a center that isn't trusted. A center of capacity 0 isn't a relay.
-14. Without `--trust`, a seed gives the report that it gave before there was such an option.
 
 ## Other rules
 - Each stripe has ten packets a second, and the length is rounded up to a whole packet.
@@ -28,9 +27,9 @@ None.
 - In its own stripe, a trusted relay is stronger than every center that isn't trusted. Otherwise, the stronger is the one that can feed more children in that stripe. A center that only watches a stripe can feed none, so every relay is stronger than it, and trust does nothing for it there.
 - A trusted center of capacity 0 stays a watcher, and only its note says `trusted`.
 - A `--trust` that names no center is refused after the limits, the arrivals and the departures have been checked.
-- A kept place is timed as a silent child's is, from when the seeker first hears that it displaced someone. It lapses then even if the displaced center has settled elsewhere long before.
-- A stronger seeker takes a kept place only if none is free and no child is weaker than the center that it's kept for. That counts as displacing the center, so the seeker keeps a place for it in turn.
-- A displaced center waits for a displacer that has a place but is cut off, for as long as it would wait for a silent parent.
+- A kept place is timed from when the seeker first hears that it displaced someone. It lapses at the first beat that's more than 800ms and ten round trips later, even if the displaced center has settled elsewhere long before. A round trip is twice `--max-latency`.
+- A stronger seeker takes a kept place only if none is free and no child is weaker than the center that it's kept for. That counts as displacing the center, so the seeker keeps a place for it in turn. The center is sent on when it asks, even by a relay that's cut off.
+- A displaced center waits just as long for a displacer that has a place but is cut off. The wait starts again if it's sent on to another.
 - Classrooms don't take turns at a stripe that's short of places. The watchers that lose the race for a place go without.
 - Capacity counts children. Control messages don't use any, and they're delayed and lost as packets are.
 - A neighbor is taken for gone after 800ms of silence plus twice `--max-latency`, which is all that a node knows of the network. Each tree is timed separately, and a parent whose packets arrive, resent or not, isn't silent.

@@ -339,8 +339,9 @@ pub fn Center.tick(edit self, timing: Timing, now: Duration) -> List<Envelope> {
     }
   }
 
-  // A kept place lasts just as long.
-  claim @relay.kept == (old @relay.kept).filter(place => now - place.since <= limit)
+  // A kept place lasts longer, but not for good.
+  claim @relay.kept
+    == (old @relay.kept).filter(place => now - place.since <= 800ms + timing.round_trip * 10)
 
   var sent = @relay.tick(@uplinks[@relay.stripe].ancestry(), timing, now)
   for edit uplink in @uplinks {

@@ -110,3 +110,11 @@ pub fn Timing.silence_limit(self) -> Duration {
 
   beat * 4 + @round_trip
 }
+
+// How long a place is kept for a displaced center, and how long that center waits for it. Its
+// displacer may have been displaced in turn, and so on, and they get their places one at a time.
+pub fn Timing.keeping_limit(self) -> Duration {
+  claim result == 800ms + @round_trip * 10
+
+  beat * 4 + @round_trip * 10
+}

@@ -125,19 +125,21 @@ pub fn Relay.receive(
     }
   }
 
-  // When it comes for that place, it's never left with nowhere to go, even if this relay is cut off.
-  // It gets another place, or is told to ask again, or is sent to a center that took its place.
+  // When it comes for that place, it's never left with nowhere to go, even if this relay is cut
+  // off. It gets another place, or is told to ask again, or is sent to a center that took its
+  // place.
   spec is_expected = any recent in old @displacements {
     recent.center.id == from and not recent.is_told
   }
 
   claim if is_expected and message is :ask(ticket, _) and not ancestry.has(from) {
-    @feeds(from) or (result.size == 1 and result[0].to == from and match result[0].message {
-      :down(:turn_away(quoted, instead)) => quoted == ticket and instead == @id
-      :down(:displace(quoted, by, _)) =>
-        quoted == ticket and any recent in @displacements { recent.center.id == from and recent.by == by }
-      else => false
-    })
+    @feeds(from)
+      or (result.size == 1 and result[0].to == from and match result[0].message {
+        :down(:turn_away(quoted, instead)) => quoted == ticket and instead == @id
+        :down(:displace(quoted, by, _)) => quoted == ticket
+          and any recent in @displacements { recent.center.id == from and recent.by == by }
+        else => false
+      })
   }
 
   // No request makes it keep a place, or keep one for longer.
@@ -222,7 +224,8 @@ fn Relay.answer(edit self, seeker: Child, ancestry: [NodeId]) -> List<Envelope> 
   // here before the news of that does, so it needs to know whether to ask again.
   if ancestry.first() != institute_id {
     has_place = @has_free_place() or @keeps_place_for(seeker.id)
-    return [@send(seeker.id, :turn_away(seeker.ticket, if has_place { @id } else { none }))]
+    if has_place { return [@send(seeker.id, :turn_away(seeker.ticket, @id))] }
+    return [@send_after_taker(seeker) else @send(seeker.id, :turn_away(seeker.ticket, none))]
   }
 
   if @children.find_where(child => child.id == seeker.id) is some(at) {
@@ -258,14 +261,15 @@ fn Relay.answer(edit self, seeker: Child, ancestry: [NodeId]) -> List<Envelope> 
     return [@advert(seeker, ancestry), @dismissal(displaced.id, displaced.ticket)]
   }
 
-  // The seeker has come for a kept place that was taken, so it follows the one that took it.
-  if @displacements.find_where(recent => recent.center.id == seeker.id and not recent.is_told)
-      is some(at) {
-    @displacements[at].is_told = true
-    return [@dismissal(seeker.id, seeker.ticket)]
-  }
-
+  if @send_after_taker(seeker) is some(news) { return [news] }
   [@send(seeker.id, :turn_away(seeker.ticket, @next_referral(seeker.strength)))]
+}
+
+// If the seeker has come for a kept place that was taken, tells it to follow the one that took it.
+fn Relay.send_after_taker(edit self, seeker: Child) -> Envelope? {
+  at = try @displacements.find_where(recent => recent.center.id == seeker.id and not recent.is_told)
+  @displacements[at].is_told = true
+  @dismissal(seeker.id, seeker.ticket)
 }
 
 // Tells a center that it has no place here. The answer to its last report can overtake the news
@@ -306,16 +310,16 @@ pub fn Relay.opening(self) -> Strength? {
     .min()
 }
 
-// Drops the children that have gone silent and the places that were kept as long, and sends a
+// Drops the children that have gone silent and the places that were kept too long, and sends a
 // heartbeat to each child that remains.
 pub fn Relay.tick(edit self, ancestry: [NodeId], timing: Timing, now: Duration) -> List<Envelope> {
   claim @children
     == (old @children).filter(child => now - child.heard_at <= 800ms + timing.round_trip)
-  claim @kept == (old @kept).filter(place => now - place.since <= 800ms + timing.round_trip)
+  claim @kept == (old @kept).filter(place => now - place.since <= 800ms + timing.round_trip * 10)
 
   @children.retain(child => now - child.heard_at <= timing.silence_limit())
-  @kept.retain(place => now - place.since <= timing.silence_limit())
-  @displacements.retain(recent => now - recent.at <= timing.silence_limit())
+  @kept.retain(place => now - place.since <= timing.keeping_limit())
+  @displacements.retain(recent => now - recent.at <= timing.keeping_limit())
   @children.map(child => @advert(child, ancestry))
 }
 

@@ -108,15 +108,15 @@ test "a full relay's opening is the easiest one in its branch" {
   expect relay.opening() == untrusted(5)
 }
 
-test "both sides of a displacement are told again, for as long as a silent child is kept" {
+test "both sides of a displacement are told again, for as long as a place is kept" {
   var relay = full_relay([1])
   _ = relay.hear(5, :ask(7, untrusted(3)))
-  _ = relay.receive(5, :report(7, watcher), rooted, 500ms)
-  expect relay.tick(rooted, timing, 900ms)
+  _ = relay.receive(5, :report(7, watcher), rooted, 1500ms)
+  expect relay.tick(rooted, timing, 1800ms)
     == [down(5, :advert(7, rooted, Displaced { id: 10, strength: untrusted(1) }))]
   expect relay.hear(10, :report(1, none)) == [down(10, :displace(1, 5, none))]
 
-  expect relay.tick(rooted, timing, 901ms) == [down(5, :advert(7, rooted, none))]
+  expect relay.tick(rooted, timing, 1801ms) == [down(5, :advert(7, rooted, none))]
   expect relay.hear(10, :report(1, none)) == [down(10, :turn_away(1, none))]
 }
 
@@ -163,14 +163,14 @@ test "a seeker that takes a kept place owes one, and the center is sent to it on
   expect relay.hear(8, :ask(2, untrusted(1))) == [down(8, :turn_away(2, none))]
 }
 
-test "a kept place lapses when a silent child's would, however often the news is repeated" {
+test "a kept place lapses after 800ms and ten round trips, however often the news is repeated" {
   var relay = keeping_relay([], 0)
-  _ = relay.tick(rooted, timing, 900ms)
-  relay.keep_place(Displaced { id: 8, strength: watcher }, each(1, 2), 900ms)
+  _ = relay.tick(rooted, timing, 1800ms)
+  relay.keep_place(Displaced { id: 8, strength: watcher }, each(1, 2), 1800ms)
   expect relay.hear(5, :ask(1, watcher)) == [down(5, :turn_away(1, none))]
 
-  _ = relay.tick(rooted, timing, 901ms)
-  relay.keep_place(Displaced { id: 8, strength: watcher }, 1, 901ms)
+  _ = relay.tick(rooted, timing, 1801ms)
+  relay.keep_place(Displaced { id: 8, strength: watcher }, 1, 1801ms)
   expect relay.hear(5, :ask(2, watcher)) == [down(5, :advert(2, rooted, none))]
 }
 
@@ -186,6 +186,12 @@ test "a relay that's cut off only names itself to a seeker that it has a place f
   var relay = keeping_relay([], 0)
   expect relay.receive(8, :ask(1, watcher), [1], 0s) == [down(8, :turn_away(1, 1))]
   expect relay.receive(5, :ask(1, watcher), [1], 0s) == [down(5, :turn_away(1, none))]
+}
+
+test "a relay that's cut off still sends a center after the seeker that took its kept place" {
+  var relay = keeping_relay([], 0)
+  _ = relay.hear(5, :ask(1, untrusted(1)))
+  expect relay.receive(8, :ask(3, watcher), [1], 0s) == [down(8, :displace(3, 5, none))]
 }
 
 test "a trusted seeker displaces a child of any capacity that isn't trusted, and never the reverse" {

@@ -356,7 +356,7 @@ test "a place that's kept for a center that has crashed goes to one that was wai
   plan.classrooms[1].departure = Departure { at: 1s, manner: :crash }
   plan.classrooms[2].late_arrival = 0s
 
-  // The place is kept from about 1.01s, and lapses at the first beat that's 810ms after that.
+  // The place is kept from about 1.01s, and lapses at the first beat that's 900ms after that.
   expect run(plan).center(3).playback.fates[0]
     == List.filled(21, Fate.missing) + List.filled(9, Fate.played)
 }

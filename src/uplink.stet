@@ -113,7 +113,7 @@ pub fn Uplink.tick(edit self, opening: Strength?, timing: Timing, now: Duration)
     @link is not :attached(_)
   }
 
-  if @displacer is some(displacer) and now - displacer.since > timing.silence_limit() {
+  if @displacer is some(displacer) and now - displacer.since > timing.keeping_limit() {
     @displacer = none
   }
 

@@ -64,11 +64,11 @@ test "a displaced center tries the one that displaced it" {
 test "a displaced center keeps asking a displacer that's cut off, but not for good" {
   var uplink = under_5()
   _ = uplink.hear_displace(5, 2, 8, 0s)
-  expect uplink.hear_turn_away(8, 3, 8, 850ms) == [up(8, :ask(4, untrusted(3)))]
-  _ = uplink.tick(none, timing, 900ms)
-  expect uplink.hear_turn_away(8, 4, 8, 900ms) == [up(8, :ask(5, untrusted(3)))]
-  _ = uplink.tick(none, timing, 901ms)
-  expect uplink.hear_turn_away(8, 5, 8, 901ms) == [up(4, :ask(6, untrusted(3)))]
+  expect uplink.hear_turn_away(8, 3, 8, 1750ms) == [up(8, :ask(4, untrusted(3)))]
+  _ = uplink.tick(none, timing, 1800ms)
+  expect uplink.hear_turn_away(8, 4, 8, 1800ms) == [up(8, :ask(5, untrusted(3)))]
+  _ = uplink.tick(none, timing, 1801ms)
+  expect uplink.hear_turn_away(8, 5, 8, 1801ms) == [up(4, :ask(6, untrusted(3)))]
 }
 
 test "a center doesn't wait for any other node that's cut off" {
