@@ -242,6 +242,15 @@ test "a watching classroom gets its stripe back when relays arrive together" wit
   })
 }
 
+test "a watching classroom gets its stripe back after one arrival, despite a little loss"
+    with scenarios {
+  with_tool(() => {
+    school = "--centers 3 --stripes 1 --feeds 1 --capacity 1,0,0"
+    report = run_command("{school} --arrive 3=0s --arrive 1=10s --loss 1 --seed 51").stdout
+    expect report.contains("  institute (1/1) -> 1\n    1 (1/1) -> 2\n  not connected: 3\n")
+  })
+}
+
 test "relays that arrive one after another cost a watching classroom nothing" with scenarios {
   with_tool(() => {
     school = "--centers 5 --stripes 1 --capacity 0,0,1,1,1 --trust 5"
