@@ -349,6 +349,57 @@ test "a classroom waits out as many as eleven newcomers that displace each other
   expect gone_dark(plan).is_empty()
 }
 
+// The run of this plan in which one message never arrives, up to the last beat or packet.
+fn run_without(plan: Plan, lost: Delivery) -> Simulation {
+  var simulation = Simulation.new(plan), is_lost = false
+  for (now, event) in agenda(plan) {
+    while simulation.network.next(now) is some(delivery) {
+      if delivery == lost {
+        is_lost = true
+      } else {
+        simulation.deliver(delivery, _ => {})
+      }
+    }
+
+    simulation.perform(event, now)
+  }
+
+  expect is_lost
+  simulation
+}
+
+// Loses each of these messages in turn, and returns those that cost some center its only stripe.
+fn costly_losses(plan: Plan, messages: [Delivery]) -> List<Delivery> {
+  before = run(Plan { ..plan, schedule: Schedule { ..plan.schedule, packets: 0 } }).connected(0)
+  messages.filter(lost => not Set.of(run_without(plan, lost).connected(0)).has_all(Set.of(before)))
+}
+
+test "after one arrival, a watcher or a relay gets its stripe back whichever message is lost" {
+  set_time_limit(120s)
+  residents = List.filled(each(0, 1), Volunteer { capacity: 1, is_trusted: false })
+  longest = each(5ms, 60ms, 250ms)
+  plan = crowded_plan([Volunteer { capacity: 1, is_trusted: true }], residents, longest, 1)
+  unsettled = traffic(plan).filter(delivery => 0s <= delivery.at <= beat * 2 + longest * 4)
+  expect costly_losses(plan, unsettled) == []
+}
+
+test "no lost message to, from or about a newcomer costs anyone a stripe" (
+  newcomer: Volunteer,
+  residents: Residents,
+  latency: u8,
+  seed: u64,
+) {
+  set_time_limit(120s)
+  plan = crowded_plan([newcomer], residents, 1ms + 2ms * Int(latency), seed)
+  about_newcomer = traffic(plan).filter(delivery => match delivery.envelope.message {
+    :down(:packet(_, _)) => false
+    :down(:displace(_, by, _)) => by == 1
+    else => delivery.envelope.from == 1 or delivery.envelope.to == 1
+  })
+
+  expect costly_losses(plan, about_newcomer.first_items(16)) == []
+}
+
 test "a place that's kept for a center that has crashed goes to one that was waiting" (seed: u64) {
   var plan = calm_plan(School { stripes: 1, feeds: 1, capacities: [1, 0, 0], seed }, 3)
   plan.conditions = Conditions { min_latency: 3ms, max_latency: 5ms, loss: 0.0 }
