@@ -10,7 +10,7 @@ None.
 4. A packet that reaches me late never counts as played, and one that reaches me in time counts once.
 5. When one center departs, I lose at most one stripe: the one that it relayed.
 6. On a network that loses nothing, once things are quiet, I get every stripe that has a place to spare. With loss, a spare place may never be found.
-7. When centers arrive while things are quiet, and nobody departs, I get back every stripe that I had, if no message is lost. README.md gives the limit for a crowd.
+7. When centers arrive while things are quiet, and nobody departs, I get back every stripe that I had. That goes for several arrivals with no message lost, and for one arrival with any one message lost. README.md gives the limit for a crowd.
 8. A place that's kept for a displaced center counts against its relay's capacity, and is never kept for good.
 9. A run over a limit is refused before it takes any memory to speak of, and no run within the limits is refused for its size.
 10. A node resends only packets that it holds, in a stripe that it relays, to its own children, and never more than its allowance from one beat to the next.
@@ -30,6 +30,8 @@ None.
 - A kept place is timed from when the seeker first hears that it displaced someone. It lapses at the first beat that's more than 800ms and ten round trips later, even if the displaced center has settled elsewhere long before. A round trip is twice `--max-latency`.
 - A stronger seeker takes a kept place only if none is free and no child is weaker than the center that it's kept for. That counts as displacing the center, so the seeker keeps a place for it in turn. The center is sent on when it asks, even by a relay that's cut off.
 - A displaced center waits just as long for a displacer that has a place but is cut off. The wait starts again if it's sent on to another.
+- If a displacer doesn't answer within a round trip, the center asks it again at the next beat. It gives up when that wait ends, or sooner if the displacer has been silent for as long as a neighbor may be.
+- A seeker that has given up on an answer, and hasn't asked anyone since, asks for the place again if it hears that it displaced a center. Any other late offer is refused.
 - Classrooms don't take turns at a stripe that's short of places. The watchers that lose the race for a place go without.
 - Capacity counts children. Control messages don't use any, and they're delayed and lost as packets are.
 - A neighbor is taken for gone after 800ms of silence plus twice `--max-latency`, which is all that a node knows of the network. Each tree is timed separately, and a parent whose packets arrive, resent or not, isn't silent.

@@ -123,6 +123,17 @@ test "a center keeps a place for the one that it displaced, whichever message sa
   expect center.relay.kept.map(place => (place.center, place.since)) == [(owed, 5ms)]
 }
 
+test "a center that gave up on a request takes it up again only if it displaced someone" {
+  var center = Center.new(7, 1, 1, two_stripes)
+  _ = center.tick(timing, 0s) + center.tick(timing, 200ms)
+  expect center.receive(down(0, 7, 0, :advert(1, [0], none)), 205ms) == [up(7, 0, 0, :leave(1))]
+
+  advert = down(0, 7, 1, :advert(1, [0], Displaced { id: 8, strength: watcher }))
+  expect center.receive(advert, 205ms) == [up(7, 0, 1, :ask(1, untrusted(1)))]
+  expect center.receive(advert, 215ms).is_empty()
+  expect center.uplinks[1].parent() == institute_id and center.relay.keeps_place_for(8)
+}
+
 test "a center that leaves tells its children and all its parents" {
   expect relaying_center().goodbyes()
     == [down(7, 8, 1, :turn_away(4, none)), up(7, 0, 0, :leave(1)), up(7, 0, 1, :leave(1))]

@@ -10,7 +10,7 @@ pub type Link =
 pub data Parent { id: NodeId, ancestry: List<NodeId>, heard_at: Duration }
 
 // The center that has just displaced this one, and may be keeping a place for it.
-data Displacer { id: NodeId, since: Duration }
+data Displacer { id: NodeId, since: Duration, silent_since: Duration }
 
 pub type Uplink {
   pub readonly center: NodeId,
@@ -46,6 +46,11 @@ pub fn Uplink.is_current(self, from: NodeId, ticket: Ticket) -> Bool {
     :asking(node, _) => node == from
     :attached(parent) => parent.id == from
   }
+}
+
+// Whether this is the ticket of a request that it gave up on, and it has made none since.
+pub fn Uplink.has_just_given_up(self, ticket: Ticket) -> Bool {
+  @link is :resting and ticket == @ticket
 }
 
 // Every advert is checked, and not just the first, because two cut-off branches can each attach
@@ -86,6 +91,7 @@ pub fn Uplink.hear_turn_away(
   now: Duration,
 ) -> List<Envelope> {
   if not @is_current(from, ticket) { return [] }
+  if edit @displacer is some(displacer) and displacer.id == from { displacer.silent_since = now }
 
   // A node that's cut off is only worth asking again if it's the displacer.
   if instead is some(node) and (node != from or node == @displacer?.id) { return @ask(node, now) }
@@ -100,7 +106,7 @@ pub fn Uplink.hear_displace(
   now: Duration,
 ) -> List<Envelope> {
   if not @is_current(from, ticket) { return [] }
-  @displacer = Displacer { id: by, since: now }
+  @displacer = Displacer { id: by, since: now, silent_since: now }
   @ask(by, now)
 }
 
@@ -119,13 +125,26 @@ pub fn Uplink.tick(edit self, opening: Strength?, timing: Timing, now: Duration)
 
   match @link {
     :resting => @ask(institute_id, now)
-    :asking(_, since) => if now - since > timing.round_trip { @try_next_lead(now) } else { [] }
+    :asking(_, since) if now - since <= timing.round_trip => []
+    :asking(node, _) => if @waits_for(node, timing, now) {
+      @ask_again(node, now)
+    } else {
+      @try_next_lead(now)
+    }
     :attached(parent) => if now - parent.heard_at > timing.silence_limit() {
       @try_next_lead(now)
     } else {
       [@send(parent.id, :report(@ticket, opening))]
     }
   }
+}
+
+// Whether a node that hasn't answered is worth asking again. Only the displacer is, since its place
+// may be the only one, and only until it has been silent for as long as a neighbor may be.
+fn Uplink.waits_for(self, node: NodeId, timing: Timing, now: Duration) -> Bool {
+  @displacer is some(displacer)
+    and displacer.id == node
+    and now - displacer.silent_since <= timing.silence_limit()
 }
 
 pub fn Uplink.goodbye(self) -> Envelope? { @parent().map(parent => @send(parent, :leave(@ticket))) }
@@ -139,6 +158,12 @@ fn Uplink.try_next_lead(edit self, now: Duration) -> List<Envelope> {
 
 fn Uplink.ask(edit self, node: NodeId, now: Duration) -> List<Envelope> {
   @ticket += 1
+  @ask_again(node, now)
+}
+
+// Repeats the latest request. It keeps its ticket, so that if the place was given and just the
+// answer was lost, the adverts that follow aren't refused as stale.
+pub fn Uplink.ask_again(edit self, node: NodeId, now: Duration) -> List<Envelope> {
   @link = :asking(node, now)
   [@send(node, :ask(@ticket, @strength))]
 }

@@ -71,6 +71,17 @@ test "a displaced center keeps asking a displacer that's cut off, but not for go
   expect uplink.hear_turn_away(8, 5, 8, 1801ms) == [up(4, :ask(6, untrusted(3)))]
 }
 
+test "a displacer that doesn't answer is asked again with the same ticket, until it's taken for gone" {
+  var uplink = under_5()
+  _ = uplink.hear_displace(5, 2, 8, 0s)
+  expect uplink.tick(none, timing, 100ms).is_empty()
+  expect uplink.tick(none, timing, 101ms) == [up(8, :ask(3, untrusted(3)))]
+  _ = uplink.hear_turn_away(8, 3, 8, 200ms)
+
+  (now, node, ticket) = each((1100ms, 8, 4), (1101ms, 4, 5))
+  expect uplink.tick(none, timing, now) == [up(node, :ask(ticket, untrusted(3)))]
+}
+
 test "a center doesn't wait for any other node that's cut off" {
   var uplink = asking_5()
   expect uplink.hear_turn_away(5, 2, 5, 0s).is_empty()
