@@ -530,6 +530,191 @@ test "nothing is resent on a slow network that loses nothing" with scenarios {
   })
 }
 
+test "with time in hand, a crash at the end of the lecture leaves no gap" with scenarios {
+  with_tool(() => {
+    report =
+      run_command("--crash 10={each("28s", "29s", "29999ms")} --repair 100 --delay 10s").stdout
+    expect report.lines().last() == "Classrooms with no gap: 20 of 20"
+  })
+}
+
+test "an orphan finds a parent after the lecture ends, and the trees show it" with scenarios {
+  with_tool(() => {
+    school = "--centers 3 --stripes 1 --capacity 2,1,0"
+    lecture = "--delay 2s --arrive 3=0s --crash 1=2500ms --repair 20"
+    expect run_command("{school} {quick} {lecture}") == CommandResult {
+      stdout: """
+        Trees at the end of the lecture, as parent (children/capacity) -> children
+
+        Stripe 1 reaches 2 of 2
+          institute (1/1) -> 2
+            2 (1/1) -> 3
+
+        Stripes in time for playback, out of 1
+
+        center  relays  fewest  average  late  missing  repaired  resent  gaps in  timeline                        note
+             1       1       1     1.00     0        0         0       1  -        =====.........................  crashed at 2.5s
+             2       1       1     1.00     0        0         5       0  -        ==============================
+             3       1       1     1.00     0        0         6       0  -        ==============================  arrived at 0s
+
+        Each timeline mark is 100ms, and shows the fewest stripes in time.
+        = is all of them, + is more than 9, and . is away.
+
+        Resent by the institute: 5
+        Classrooms with no gap: 3 of 3
+
+        """,
+    }
+  })
+}
+
+test "with --repair 0, the trees freeze when the lecture ends" with scenarios {
+  with_tool(() => {
+    school = "--centers 3 --stripes 1 --capacity 2,1,0"
+    lecture = "--delay 2s --arrive 3=0s --crash 1=2500ms --repair 0"
+    expect run_command("{school} {quick} {lecture}") == CommandResult {
+      stdout: """
+        Trees at the end of the lecture, as parent (children/capacity) -> children
+
+        Stripe 1 reaches 0 of 2
+          institute (0/1) -> -
+          not connected: 2 3
+
+        Stripes in time for playback, out of 1
+
+        center  relays  fewest  average  late  missing  repaired  resent  gaps in  timeline                        note
+             1       1       1     1.00     0        0         0       0  -        =====.........................  crashed at 2.5s
+             2       1       0     0.83     0        5         0       0  1        =========================00000
+             3       1       0     0.80     0        6         0       0  1        0========================00000  arrived at 0s
+
+        Each timeline mark is 100ms, and shows the fewest stripes in time.
+        = is all of them, + is more than 9, and . is away.
+
+        Resent by the institute: 0
+        Classrooms with no gap: 1 of 3
+
+        """,
+    }
+  })
+}
+
+test "a late crash is mended only as far as the allowance goes" with scenarios {
+  with_tool(() => {
+    school = "--centers 2 --stripes 1 --capacity 1,0"
+    lecture = "--delay 1s --crash 1=2500ms --repair 1"
+    expect run_command("{school} {quick} {lecture}") == CommandResult {
+      stdout: """
+        Trees at the end of the lecture, as parent (children/capacity) -> children
+
+        Stripe 1 reaches 1 of 1
+          institute (1/1) -> 2
+
+        Stripes in time for playback, out of 1
+
+        center  relays  fewest  average  late  missing  repaired  resent  gaps in  timeline                        note
+             1       1       1     1.00     0        0         0       0  -        ===============...............  crashed at 2.5s
+             2       1       0     0.90     0        3         2       0  1        =========================00=0=
+
+        Each timeline mark is 100ms, and shows the fewest stripes in time.
+        = is all of them, + is more than 9, and . is away.
+
+        Resent by the institute: 2
+        Classrooms with no gap: 1 of 2
+
+        """,
+    }
+  })
+}
+
+test "a crash that isn't noticed by the last deadline isn't mended" with scenarios {
+  with_tool(() => {
+    school = "--centers 2 --stripes 1 --capacity 1,0"
+    lecture = "--delay 300ms --crash 1=2500ms --repair 20"
+    expect run_command("{school} {quick} {lecture}") == CommandResult {
+      stdout: """
+        Trees at the end of the lecture, as parent (children/capacity) -> children
+
+        Stripe 1 reaches 0 of 1
+          institute (0/1) -> -
+          not connected: 2
+
+        Stripes in time for playback, out of 1
+
+        center  relays  fewest  average  late  missing  repaired  resent  gaps in  timeline                        note
+             1       1       1     1.00     0        0         0       0  -        ======================........  crashed at 2.5s
+             2       1       0     0.83     0        5         0       0  1        =========================00000
+
+        Each timeline mark is 100ms, and shows the fewest stripes in time.
+        = is all of them, + is more than 9, and . is away.
+
+        Resent by the institute: 0
+        Classrooms with no gap: 1 of 2
+
+        """,
+    }
+  })
+}
+
+test "a crash as the last packet is sent is mended" with scenarios {
+  with_tool(() => {
+    school = "--centers 2 --stripes 2 --capacity 1"
+    lecture = "--delay 2s --crash 1=2900ms --repair 1"
+    expect run_command("{school} {quick} {lecture}") == CommandResult {
+      stdout: """
+        Trees at the end of the lecture, as parent (children/capacity) -> children
+
+        Stripe 1 reaches 1 of 1
+          institute (1/1) -> 2
+
+        Stripe 2 reaches 1 of 1
+          institute (1/1) -> 2
+
+        Stripes in time for playback, out of 2
+
+        center  relays  fewest  average  late  missing  repaired  resent  gaps in  timeline                        note
+             1       1       2     2.00     0        0         0       0  -        =========.....................  crashed at 2.9s
+             2       2       2     2.00     0        0         1       0  -        ==============================
+
+        Each timeline mark is 100ms, and shows the fewest stripes in time.
+        = is all of them, + is more than 9, and . is away.
+
+        Resent by the institute: 1
+        Classrooms with no gap: 2 of 2
+
+        """,
+    }
+  })
+}
+
+test "a center that arrives for the last packet gets it" with scenarios {
+  with_tool(() => {
+    school = "--centers 2 --stripes 1 --capacity 1,0"
+    lecture = "--delay 1s --arrive 2=2900ms --repair 1"
+    expect run_command("{school} {quick} {lecture}") == CommandResult {
+      stdout: """
+        Trees at the end of the lecture, as parent (children/capacity) -> children
+
+        Stripe 1 reaches 2 of 2
+          institute (1/1) -> 1
+            1 (1/1) -> 2
+
+        Stripes in time for playback, out of 1
+
+        center  relays  fewest  average  late  missing  repaired  resent  gaps in  timeline                        note
+             1       1       1     1.00     0        0         0       1  -        ==============================
+             2       1       1     1.00     0        0         1       0  -        .............................=  arrived at 2.9s
+
+        Each timeline mark is 100ms, and shows the fewest stripes in time.
+        = is all of them, + is more than 9, and . is away.
+
+        Resent by the institute: 0
+        Classrooms with no gap: 2 of 2
+
+        """,
+    }
+  })
+}
+
 const settled = "--feeds 1 --lead-in 2950ms --min-latency 3ms --max-latency 5ms"
 
 test "a trusted center goes above a larger one" with scenarios {
