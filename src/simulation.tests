@@ -546,6 +546,57 @@ test "orphans that reattach with time to spare get back what a crash cost them" 
   }
 }
 
+test "with time and allowance to spare, a departure at any moment costs no packet" (
+  school: School,
+  pick: u8,
+  when: u8,
+  manner: Manner,
+) {
+  var plan = calm_plan(school, 2)
+  plan.schedule.playback_delay = 10s
+  plan.repair = 100
+  plan.classrooms[Int(pick) % plan.classrooms.size].departure = Departure {
+    at: 1999ms - 7ms * Int(when),
+    manner,
+  }
+
+  ended = run(plan)
+
+  // The departure may leave a stripe short of places, so this is about those that get one.
+  for stripe in 0..school.stripes {
+    expect ended.connected(stripe).size == could_connect(plan, stripe)
+    for id in ended.connected(stripe) {
+      expect ended.center(id).playback.fates[stripe].all(fate => fate.is_played())
+    }
+  }
+}
+
+test "the trees are tended at each beat before they freeze, and a message counts up to then" {
+  // The lecture ends at 1s, its last packet is sent at 900ms, and each beat's advert takes 10ms.
+  (allowance, delay, last_advert) = each(
+    (0, 5s, 810ms),
+    (1, 0s, 810ms),
+    (1, 109ms, 810ms),
+    (1, 110ms, 1010ms),
+    (1, 1100ms, 1810ms),
+    (1, 1109ms, 1810ms),
+    (1, 1110ms, 2010ms),
+  )
+  var plan = one_packet_plan([0], 10ms)
+  plan.schedule = Schedule { stripes: 1, packets: 10, playback_delay: delay }
+  plan.repair = Size(allowance)
+  adverts = traffic(plan).filter(delivery => delivery.envelope.message is :down(:advert(_, _, _)))
+  expect adverts.last()?.at == last_advert
+}
+
+test "with repair, the trees don't freeze before the lecture ends" {
+  // The only packet is due at once, and the center has its answer as the lecture ends.
+  var plan = one_packet_plan([0], 50ms)
+  plan.schedule.playback_delay = 0s
+  plan.repair = 1
+  expect run(plan).connected(0) == [1]
+}
+
 test "asking goes on at the same beats until the last deadline, and the trees stay as they were" {
   // Center 1 crashes too late for its child to notice, and the last packet is due at 2.45s.
   var plan = calm_plan(School { stripes: 1, feeds: 1, capacities: [1, 0], seed: 1 }, 1)
