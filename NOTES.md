@@ -17,6 +17,7 @@ None.
 11. On a network that loses nothing, if the trees have settled before the lecture and no center comes or goes, nothing is resent.
 12. Without `--repair`, nobody asks for a packet or resends one. `--repair 0` is that same run, seed for seed, reported with repair's columns.
 13. In its own stripe, a trusted relay never hangs under a center that isn't trusted. A center of capacity 0 isn't a relay.
+14. With repair, I go on looking for a parent for as long as a packet could still be played.
 
 ## Other rules
 - Each stripe has ten packets a second, and the length is rounded up to a whole packet.
@@ -39,7 +40,8 @@ None.
 - The institute never fails. A center arrives at most once and departs at most once, in that order, before the lecture ends.
 - A classroom's numbers cover just the packets that it was present for, from sending to deadline. So its timeline ends `--delay` before it departs, and the time that a latecomer spends finding parents counts as missing.
 - The stripes in time are counted for each packet number, and the report gives the fewest and the average. The average is rounded down, so any gap shows.
-- A tree shows only the links that both ends agree on when the lecture ends. A message that arrives exactly then still counts, and after that only packets and requests for them are delivered. Centers that have departed aren't counted in it.
+- Without repair, or with `--repair 0`, the trees freeze when the lecture ends. Every beat before they freeze tends them. A message that arrives exactly then still counts, and after that only packets and requests for them are delivered.
+- A tree shows only the links that both ends agree on when the trees freeze. Centers that have departed aren't counted in it.
 - `--feeds`, `--repair`, each capacity and each center's number have to fit in 32 bits, and a time of tens of thousands of years isn't read as a time at all. The exit code is 2 for a wrong option, 3 if the report can't be written, and 102 if the system refuses it memory.
 
 With `--repair N`:
@@ -51,7 +53,8 @@ With `--repair N`:
 - A request is one message for each stripe, and is delayed and lost like any other. It uses no capacity, and doesn't break a child's silence. One from a center that isn't a child is ignored.
 - A parent answers requests as they arrive, earliest packet first, until its allowance is spent. It skips any packet that it lacks or whose deadline has passed, and what it leaves out has to be asked for again.
 - A resent packet is played or late by its original deadline. A relay passes its first copy to every child, and that uses none of its allowance.
-- Asking and resending go on, at the same beats, after the lecture ends and until the last deadline. The trees stay as they were when it ended.
+- Asking and resending go on, at the same beats, after the lecture ends and until the last deadline.
+- If N is above 0, the trees freeze at the last packet's deadline, or when the lecture ends if that's later. A beat exactly then asks for packets, but doesn't tend the trees. The report's heading still says "at the end of the lecture".
 - `repaired` counts the packets that a classroom attended and played whose first copy had been resent, by its parent or further up. `resent` counts those that the center itself resent, whether or not they arrived.
 - "Classrooms with no gap" is out of those that attended any packet. A late packet is a gap.
 - `--delay` is at most 60s, even if N is 0. That limit is checked after the other four.

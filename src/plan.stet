@@ -15,6 +15,26 @@ pub data Plan {
 // How many packets a node may resend in a stripe, from one beat to the next.
 pub fn Plan.allowance(self) -> Size { @repair else 0 }
 
+// The last packet's deadline, if packets are resent.
+pub fn Plan.end_of_repair(self) -> Duration? {
+  if @allowance() == 0 or @schedule.packets == 0 { return none }
+  @schedule.deadline(@schedule.packets - 1)
+}
+
+// When the trees stop changing.
+pub fn Plan.freeze_time(self) -> Duration {
+  claim result >= @schedule.length()
+  claim if @allowance() == 0 { result == @schedule.length() }
+
+  // With repair, that's never while a packet could still be played.
+  claim if @allowance() > 0 {
+    every number in 0..@schedule.packets { result >= @schedule.deadline(number) }
+  }
+
+  last_deadline = @end_of_repair() else return @schedule.length()
+  max(last_deadline, @schedule.length())
+}
+
 pub data Classroom {
   capacity: Size,
   stripe: Stripe,

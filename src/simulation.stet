@@ -92,15 +92,15 @@ pub fn run_watched(plan: Plan, watch: fn(Delivery)) -> Simulation {
 fn agenda(plan: Plan) -> List<(Duration, Event)> {
   var events = List.filled_by(plan.schedule.packets, n => (sent_at(n), Event.broadcast(n)))
   var now = -plan.lead_in
-  while now < plan.schedule.length() {
+  while now < plan.freeze_time() {
     events.push((now, :tick))
     now += beat
   }
 
   // The sort is stable, so at each beat the trees are tended first.
-  if plan.allowance() > 0 and plan.schedule.packets > 0 {
+  if plan.end_of_repair() is some(last_deadline) {
     now = -plan.lead_in
-    while now <= plan.schedule.deadline(plan.schedule.packets - 1) {
+    while now <= last_deadline {
       events.push((now, :tick_repair))
       now += beat
     }
@@ -167,8 +167,8 @@ fn Simulation.deliver(edit self, delivery: Delivery, watch: fn(Delivery)) {
   Delivery { at: now, envelope } = delivery
   if not @is_present(envelope.to, now) { return }
 
-  // The trees stay as they were when the lecture ended, and the last packets run down them.
-  if now > @plan.schedule.length() and envelope.message is not (:down(:packet(_, _)) | :repair(_)) {
+  // Once the trees are frozen, only the last packets run down them.
+  if now > @plan.freeze_time() and envelope.message is not (:down(:packet(_, _)) | :repair(_)) {
     return
   }
 

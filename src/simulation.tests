@@ -597,18 +597,19 @@ test "with repair, the trees don't freeze before the lecture ends" {
   expect run(plan).connected(0) == [1]
 }
 
-test "asking goes on at the same beats until the last deadline, and the trees stay as they were" {
-  // Center 1 crashes too late for its child to notice, and the last packet is due at 2.45s.
+test "asking goes on at the same beats until the last deadline, when the trees are frozen" {
+  // Center 1 crashes, and its child would notice at 1.85s. The last packet is due by then.
+  (delay, last_beat) = each((949ms, 1650ms), (950ms, 1850ms))
   var plan = calm_plan(School { stripes: 1, feeds: 1, capacities: [1, 0], seed: 1 }, 1)
   plan.lead_in = 950ms
-  plan.schedule.playback_delay = each(1550ms, 1749ms)
+  plan.schedule.playback_delay = delay
   plan.conditions = Conditions { min_latency: 10ms, max_latency: 10ms, loss: 0.0 }
   plan.classrooms[0].departure = Departure { at: 900ms, manner: :crash }
   plan.repair = 1
   ended = run(plan)
   expect ended.center(2).uplinks[0].parent() == 1
   expect ended.center(2).requesters[0].recent.map(request => (request.at, request.numbers))
-    == [(2450ms, [9])]
+    == [(last_beat, [9])]
 }
 
 // With just one latency, the time at which a message arrives tells when it was sent.
@@ -635,7 +636,10 @@ test "in a storm, each request and each resent packet keeps the rules" (
   ended = run_watched(plan, delivery => {
     Envelope { from, to, stripe, message } = delivery.envelope
     sent = delivery.at - latency
-    if delivery.at > 4s { expect message is :repair(_) | :down(:packet(_, _)) }
+    if delivery.at > 3900ms + plan.schedule.playback_delay {
+      expect message is :repair(_) | :down(:packet(_, _))
+    }
+
     match message {
       :down(:advert(_, _, _)) => _ = offers.add((from, to, stripe))
       :repair(numbers) => for number in numbers {

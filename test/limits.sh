@@ -32,5 +32,7 @@ refused 'too large.*500,000' --centers 125001 --stripes 4 --length 100ms --lead-
 reported 2500 --centers 2500 --stripes 4 --length 10000s --loss 100
 refused 'too large.*1,000,000,000' --centers 2500 --stripes 4 --length 10000001ms --loss 100
 
-reported 125000 --centers 125000 --stripes 4 --length 100ms --lead-in 0s --repair 1 --delay 60s
+# The trees are tended for the whole delay. slow/repair.sh has this run with no loss.
+reported 125000 --centers 125000 --stripes 4 --length 100ms --lead-in 0s --repair 1 --delay 60s \
+  --loss 100
 refused '--delay.*60s' --centers 1 --repair 0 --delay 60001ms
