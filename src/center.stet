@@ -302,8 +302,9 @@ pub fn Center.receive(edit self, envelope: Envelope, now: Duration) -> List<Enve
     // Its request displaced a center, but the answer was lost. If it refused the place now, a
     // waiting center could take it, and this one would have to displace a second, with no place to
     // keep.
-    :down(:advert(ticket, _, some(_))) if @uplinks[stripe].has_just_given_up(ticket) =>
-      @uplinks[stripe].ask_again(from, now)
+    :down(:advert(ticket, ancestry, some(_)))
+      if @uplinks[stripe].has_just_given_up(ticket) and not ancestry.has(@relay.id) =>
+        @uplinks[stripe].ask_again(from, now)
     :down(:advert(ticket, ancestry, _)) => @uplinks[stripe].hear_advert(from, ticket, ancestry, now)
     :down(:turn_away(ticket, instead)) =>
       @uplinks[stripe].hear_turn_away(from, ticket, instead, now)
