@@ -138,7 +138,15 @@ fn Simulation.new(plan: Plan) -> Simulation {
 
 fn Simulation.perform(edit self, event: Event, now: Duration) {
   match event {
-    :broadcast(number) => @network.send(@institute.broadcast(number), now)
+    :broadcast(number) => {
+      sent = @institute.broadcast(number)
+      prove every stripe in 0..@institute.relays.size {
+        sent.count(other => other.stripe == stripe) <= @plan.feeds
+      }
+
+      prove keeps_to_capacities(@plan, sent)
+      @network.send(sent, now)
+    }
     :leave(id) => @network.send(@center(id).goodbyes(), now)
     :tick => {
       timing = @plan.conditions.timing()
