@@ -49,7 +49,12 @@ A run is refused, with exit code 2, for the first of these limits that it breaks
 4. Centers × stripes × packets in a stripe is at most 1,000,000,000. A stripe has ten packets a second, and the length is rounded up to a whole packet.
 5. With `--repair`, even 0, `--delay` is at most 60s.
 
-There's no limit on running time. Time and memory grow with centers × stripes × length. 10,000 centers for two minutes take about a minute and 70 MB, and a run at the fourth limit takes at least 1 GB. A node with thousands of children, or a chain of thousands of relays, makes a run several times slower.
+## What a run costs
+There's no limit on running time. Time and memory grow with centers × stripes × length. 10,000 centers for two minutes took 84s and 70 MB, and a run at the fourth limit takes at least 1 GB. They also grow with four things that the limits leave out of that product. These examples were measured on one busy machine, so go by their ratios.
+- **The depth of the trees.** Each beat carries every center's whole ancestry, so a chain's time and memory grow with the square of its length. `--centers 3000 --stripes 1 --feeds 1 --length 10m --min-latency 1ms --max-latency 1ms` took 9s and 22 MB, and 144s and 144 MB with `--capacity 1`.
+- **The children of one node.** A node searches them for each message, so its time grows with the square of their number. `--centers 100000 --stripes 1 --length 10s` took 38s, and 12 minutes with `--feeds 100000`.
+- **The time before and after the lecture.** The trees are tended throughout `--lead-in`, and with repair throughout `--delay` too, so time grows with centers × stripes × those. `--centers 1000 --length 1s` took 0.1s, and 30s with `--lead-in 1h`. `--centers 125000 --stripes 4 --length 100ms --lead-in 0s --repair 1` took 19s, and 11 minutes with `--delay 60s`.
+- **The latency.** Each message is held until it arrives, so memory grows with centers × stripes × latency, and a longer queue is slower too. `--centers 1000 --length 10m` took 10s and 20 MB, and 48s and 200 MB with `--max-latency 60s`.
 
 ## Trusting a center
 `--trust CENTER`, which can be repeated, moves a center toward the institute in the stripe that it relays, where it never hangs under a center that isn't trusted. With the default options, `--crash 10=10s` gives nine classrooms a gap, since center 10 hangs directly under the institute. If two other centers in that stripe are trusted, they get the institute's places, and only one classroom has a gap:
@@ -81,19 +86,37 @@ With `--repair N`, a center asks its parents for overdue packets at each beat, w
 
 `repaired` counts the packets that a classroom played whose first copy had been resent, by its parent or further up, and `resent` counts those that the center itself resent. `--repair 0` is for comparison: it's the run without the option, seed for seed, reported in this form.
 
+With `--repair` above 0, centers go on looking for parents after the lecture ends, so `--crash 10=29s --repair 100 --delay 10s` gives nobody a gap. The trees freeze at the last packet's deadline, or when the lecture ends if that's later, and the report shows them as they were then. Otherwise they freeze when the lecture ends.
+
 Repair adds about a third to the time of a large run with 1% loss. If the allowance can't keep up with the losses and `--delay` is long, centers ask for hundreds of packets at each beat. A run can then be ten or more times slower, and take another 10 KB for each center in each stripe.
 
 What to ask for is decided in src/requester.stet, and NOTES.md has the exact rules.
+
+### Choosing a delay
+A packet is only overdue once it's older than `--max-latency` × the center's depth, where the institute's children are at depth 1. So **a center never asks if its depth × `--max-latency` is `--delay` or more**, however quick most messages are. Just above that depth, it asks too late for most answers to be played.
+
+Take the depth of the deepest tree in the report, and choose a `--delay` of at least
+
+    depth × max-latency + tries × (2 × max-latency + 200ms)
+
+Each try takes a round trip and up to a beat. Allow about three, since a request or its answer can be lost too, and a packet can be lost again further down. To mend a crash, add the time to notice it and find another parent, which is about a second and a few round trips.
+
+For example, `--centers 100 --length 2m --loss 1 --max-latency 300ms --repair 100` leaves every classroom with a gap. Its trees are five deep, and with the default delay of 1s nobody asks from depth 4 down. The sum above is 5 × 300ms + 3 × 800ms = 3.9s, and with `--delay 4s` no classroom has a gap.
 
 ## How the trees form
 Stripes are assigned once, by a quick rule, which can leave a stripe short of places where another assignment wouldn't. `--centers 7 --stripes 2 --feeds 1 --capacity 3,3,2,2,2,0,0` leaves a center without stripe 2, though 3+3 and 2+2+2 would reach everyone.
 
 After that, a node knows only what its neighbors tell it.
 - **Finding a parent.** A center asks the institute for a place in each tree. A full node refers it to a child that has reported an opening in its branch.
-- **Displacing.** A full node gives its weakest child's place to a stronger seeker, and sends that child to the seeker. A trusted relay is stronger than any center that isn't trusted, and otherwise the one that can feed more is. If the seeker has a free place, it keeps one for that child, and only a stronger center can take it first. If the child doesn't come, the place opens after about a second.
+- **Displacing.** A full node gives its weakest child's place to a stronger seeker, and sends that child to the seeker. A trusted relay is stronger than any center that isn't trusted, and otherwise the one that can feed more is. If the seeker has a free place, it keeps one for that child, and only a stronger center can take it first. That one keeps a place in turn, and the child is sent on to it. The child waits for a displacer that's cut off, and asks again if it gets no answer. If it doesn't come, the place opens at the first beat after 800ms and ten round trips, which is 2s by default.
 - **Reattaching.** Parents advertise their ancestry five times a second, and children report back. An orphan keeps its own children, and asks its former ancestors, nearest first.
 
 Those rules are in src/relay.stet (a parent's side), src/uplink.stet (a child's side), src/center.stet and src/institute.stet. src/simulation.stet runs them over src/network.stet.
+
+### When an arrival can cost a classroom its stripe
+When centers arrive while things are quiet, and nobody departs, each classroom is connected again in every stripe that it had, though it may be deep enough to be late. That goes for several arrivals with no message lost, and for one arrival with any one message lost. Beyond these two limits, a stripe that's short of places can go to a center that was waiting, for good:
+- **A crowd of relays.** Relays that displace each other in turn get their places back one at a time, about a round trip apart, and a classroom waits only 800ms and ten round trips. So more than about ten relays that arrive together in one stripe can outlast it. With every latency 1s, relays of capacity 1, 2, 3 and so on that arrive 200ms apart cost nobody the stripe if there are eleven, and leave a classroom dark if there are twelve. Such an order is rare: it didn't happen in 300 random runs with 50 relays arriving.
+- **Several lost messages.** Two can be enough, such as the first two that tell the newcomer of its place. `--centers 3 --stripes 1 --feeds 1 --capacity 1,0,0 --arrive 3=0s --arrive 1=10s` leaves center 2 dark on none of the first 1,000 seeds with `--loss 5`, and on 11 with `--loss 10`.
 
 ## What's proved
 The proofs are about calls that return. None says that a run ends, that it has enough memory, or that any classroom gets the lecture. That each message which isn't lost reaches its node, and that each reply is sent, are only tested.
@@ -108,9 +131,10 @@ Of one node, for any messages in any order:
 - In its own stripe, a center gives a seeker a place if one is free and not kept, or if a child is weaker, unless the center is cut off or hangs under that seeker. That the institute gives places too is only tested.
 - A seeker displaces a child only if it's stronger, and every place is taken or kept. The child is then sent to the seeker, and the seeker is told whom it displaced. That the weakest child is the one to go, and that both are told again later, are only tested.
 - A center asks for a place with its true strength. Trust counts in its own stripe, if it can feed a child, and nowhere else. It outweighs any capacity, and if both centers are trusted or neither is, capacity decides. A center that can feed nobody is never the stronger one.
-- When a full node refers a trusted seeker to an opening further down, it's always to a trusted child. That a trusted relay never hangs under a center that isn't trusted is only tested. So are which opening is picked, and where a seeker is sent if its kept place was taken or the node is cut off.
+- When a full node refers a trusted seeker to an opening further down, it's always to a trusted child. That a trusted relay never hangs under a center that isn't trusted is only tested. So are which opening is picked, and where a node that's cut off sends a seeker.
 - When a relay first hears that it has displaced a center, it keeps a free place for that center, if it has one. Only that center can take the place, or a stronger one when no other place is free. Neither is refused, unless the relay is cut off or hangs under the one that asks. That the displaced center comes for the place in time, and that a stronger one passes it on, are only tested.
-- At a beat, a kept place lapses exactly if it was kept more than 800ms and a round trip ago. No message extends it.
+- A relay notes who took a kept place. While it has that note, the center's first request gets a place, is told to ask again, or is sent to a center that took its place, even if the relay is cut off, unless it hangs under that center. How long the note lasts is only tested.
+- At a beat, a kept place lapses exactly if it was kept more than 800ms and ten round trips ago. No message extends it. How long the displaced center waits, and that it asks again, are only tested.
 - A center marks a packet as played exactly when its first copy arrives by the deadline. Any other packet that arrives is marked late, and a mark never changes.
 - A message about one stripe doesn't change a center's links in another, or make it send anything in another.
 - At a beat, a node drops a neighbor exactly if it was last heard more than 800ms and a round trip ago. A parent is heard by its packets and adverts, and a child by its requests for a place and its reports, but not by its requests for packets. That each beat comes with the right time and round trip is only tested.
@@ -124,6 +148,7 @@ Of a whole run:
 - The plan has the capacities, feeds, stripe count, delay and length that the options give, and trusts just the centers that they name. Each node has its capacity, allowance, stripe, trust and deadlines from that plan, from start to end. That the run uses the given loss, latencies, lead-in, seed, arrivals and departures is only tested.
 - No center acts as a parent outside its planned stripe, and no node sends more copies of a packet at once than its planned capacity, or resends more packets at once than the allowance. That the institute sends each packet just once, and on time, is only tested.
 - With no allowance, nobody asks for a packet or resends one. That the allowance is the N of `--repair N`, and 0 without that option, is only tested.
+- The time at which the trees are to freeze is the end of the lecture if there's no allowance. Otherwise it's no earlier than that, or than any packet's deadline. That it's no later, and that the trees are tended until then, are only tested.
 - A center is given only messages that are addressed to it, each with the time at which the network delivered it. That the network's times are right is only tested.
 
 Of the report:
@@ -134,11 +159,13 @@ Of the report:
 The generated lectures in these tests trust some, all or none of their centers.
 - On a network that loses nothing, with latencies of up to 2s, one departure costs the others no packet outside the stripe that it relayed.
 - On such a network, when one center arrives while things are quiet, every center that had a stripe gets it back, given enough `--delay`. A center that's pushed further down a tree can otherwise be late from then on.
-- On such a network, each tree comes to hold as many centers as it has places for. On a fast one, that's tested after many departures too.
+- So it does when up to eight relays arrive close together, at a stripe that has watchers waiting. When one relay arrives, every center is connected again if any one message is lost. That's tried for each message in two small schools, and for those that concern the newcomer in generated ones.
+- On a network that loses nothing, each tree comes to hold as many centers as it has places for. On a fast one, that's tested after many departures too.
 - With up to 60% loss, and centers coming and going, the printed rows agree with a plain model that takes all but `resent` from the traffic, and the printed trees agree with the nodes' own links.
 - With up to 60% loss, and centers coming and going, no trusted relay is offered a place in its own stripe below a center that isn't trusted. Trusting every center gives the same run as trusting none.
 - If the trees have settled, the network loses nothing and no center comes or goes, nothing is resent.
-- With up to 60% loss, and centers coming and going, no node resends more than its allowance from one beat to the next. Asking goes on until the last deadline, and only packets and requests for them are delivered after the lecture ends.
+- With up to 60% loss, and centers coming and going, no node resends more than its allowance from one beat to the next. Asking goes on until the last deadline, and only packets and requests for them are delivered after the trees freeze.
+- With no loss, and time and allowance to spare, a departure at any moment of the lecture costs no packet to any center that has a place afterward.
 - `--repair 0` gives the same traffic as no `--repair`. With 100 centers for two minutes at 1% loss, `--repair 2 --delay 2s` leaves at least 95 with no gap.
 - The simulated network, when each message is sent, how stripes are assigned, reading the options, arrivals and departures, and the exit codes.
 

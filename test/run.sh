@@ -36,3 +36,10 @@ for seed in 1 2 3; do
   "$PROGRAM" $lossy --repair 2 --seed "$seed" > out
   expect_lines 1 '^Classrooms with no gap: (9[5-9]|100) of 100$'
 done
+
+# Where latency varies widely, repair needs the longer delay that README.md works out.
+uneven="--centers 100 --length 2m --loss 1 --max-latency 300ms --repair 100"
+"$PROGRAM" $uneven > out
+expect_lines 1 '^Classrooms with no gap: 0 of 100$'
+"$PROGRAM" $uneven --delay 4s > out
+expect_lines 1 '^Classrooms with no gap: 100 of 100$'
