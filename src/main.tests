@@ -163,6 +163,139 @@ test "a latecomer is judged from when it arrives" with scenarios {
   })
 }
 
+test "a relay that says goodbye costs the centers below it no packet" with scenarios {
+  with_tool(() => {
+    school = "--centers 3 --stripes 1 --capacity 2,1,0"
+    lecture = "--length 3s --delay 300ms --arrive 3=0s --leave 1=1020ms"
+    expect run_command("{school} {settled} {lecture}") == CommandResult {
+      stdout: """
+        Trees at the end of the lecture, as parent (children/capacity) -> children
+
+        Stripe 1 reaches 2 of 2
+          institute (1/1) -> 2
+            2 (1/1) -> 3
+
+        Stripes in time for playback, out of 1
+
+        center  relays  fewest  average  late  missing  gaps in  timeline                        note
+             1       1       1     1.00     0        0  -        ========......................  left at 1.02s
+             2       1       1     1.00     0        0  -        ==============================
+             3       1       0     0.96     0        1  1        0=============================  arrived at 0s
+
+        Each timeline mark is 100ms, and shows the fewest stripes in time.
+        = is all of them, + is more than 9, and . is away.
+
+        """,
+    }
+  })
+}
+
+test "a center that comes and goes is away at both ends of its timeline" with scenarios {
+  with_tool(() => {
+    school = "--centers 3 --stripes 2 --capacity 2,3,0"
+    lecture = "--length 3050ms --delay 300ms --arrive 3=500ms --leave 3=2s"
+    expect run_command("{school} {settled} {lecture}") == CommandResult {
+      stdout: """
+        Trees at the end of the lecture, as parent (children/capacity) -> children
+
+        Stripe 1 reaches 2 of 2
+          institute (1/1) -> 2
+            2 (1/3) -> 1
+
+        Stripe 2 reaches 2 of 2
+          institute (1/1) -> 1
+            1 (1/2) -> 2
+
+        Stripes in time for playback, out of 2
+
+        center  relays  fewest  average  late  missing  gaps in  timeline          note
+             1       2       2     2.00     0        0  -        ================
+             2       1       2     2.00     0        0  -        ================
+             3       2       0     1.66     0        4  1 2      ..00=====.......  arrived at 500ms, left at 2s
+
+        Each timeline mark is 200ms, and shows the fewest stripes in time.
+        = is all of them, + is more than 9, and . is away.
+
+        """,
+    }
+  })
+}
+
+test "a timeline shows more than nine stripes as a plus" with scenarios {
+  with_tool(() => {
+    school = "--centers 11 --stripes 11 --capacity 10"
+    lecture = "--length 1s --delay 100ms --crash 1=520ms"
+    expect run_command("{school} {settled} {lecture}") == CommandResult {
+      stdout: """
+        Trees at the end of the lecture, as parent (children/capacity) -> children
+
+        Stripe 1 reaches 0 of 10
+          institute (0/1) -> -
+          not connected: 2 3 4 5 6 7 8 9 10 11
+
+        Stripe 2 reaches 10 of 10
+          institute (1/1) -> 2
+            2 (9/10) -> 3 4 5 6 7 8 9 10 11
+
+        Stripe 3 reaches 10 of 10
+          institute (1/1) -> 3
+            3 (9/10) -> 2 4 5 6 7 8 9 10 11
+
+        Stripe 4 reaches 10 of 10
+          institute (1/1) -> 4
+            4 (9/10) -> 2 3 5 6 7 8 9 10 11
+
+        Stripe 5 reaches 10 of 10
+          institute (1/1) -> 5
+            5 (9/10) -> 2 3 4 6 7 8 9 10 11
+
+        Stripe 6 reaches 10 of 10
+          institute (1/1) -> 6
+            6 (9/10) -> 2 3 4 5 7 8 9 10 11
+
+        Stripe 7 reaches 10 of 10
+          institute (1/1) -> 7
+            7 (9/10) -> 2 3 4 5 6 8 9 10 11
+
+        Stripe 8 reaches 10 of 10
+          institute (1/1) -> 8
+            8 (9/10) -> 2 3 4 5 6 7 9 10 11
+
+        Stripe 9 reaches 10 of 10
+          institute (1/1) -> 9
+            9 (9/10) -> 2 3 4 5 6 7 8 10 11
+
+        Stripe 10 reaches 10 of 10
+          institute (1/1) -> 10
+            10 (9/10) -> 2 3 4 5 6 7 8 9 11
+
+        Stripe 11 reaches 10 of 10
+          institute (1/1) -> 11
+            11 (9/10) -> 2 3 4 5 6 7 8 9 10
+
+        Stripes in time for playback, out of 11
+
+        center  relays  fewest  average  late  missing  gaps in  timeline    note
+             1       1      11    11.00     0        0  -        =====.....  crashed at 520ms
+             2       2      10    10.60     0        4  1        ======++++
+             3       3      10    10.60     0        4  1        ======++++
+             4       4      10    10.60     0        4  1        ======++++
+             5       5      10    10.60     0        4  1        ======++++
+             6       6      10    10.60     0        4  1        ======++++
+             7       7      10    10.60     0        4  1        ======++++
+             8       8      10    10.60     0        4  1        ======++++
+             9       9      10    10.60     0        4  1        ======++++
+            10      10      10    10.60     0        4  1        ======++++
+            11      11      10    10.60     0        4  1        ======++++
+
+        Each timeline mark is 100ms, and shows the fewest stripes in time.
+        = is all of them, + is more than 9, and . is away.
+
+        """,
+    }
+  })
+}
+
 const quick = "--feeds 1 --length 3s --lead-in 950ms --min-latency 3ms --max-latency 5ms"
 
 test "a displaced classroom gets the newcomer's place, ahead of one that was waiting"
@@ -274,6 +407,35 @@ test "relays that arrive one after another cost a watching classroom nothing" wi
              3       1       0     0.95     0        1  1        ..........0===================  arrived at 1s
              4       1       0     0.94     0        1  1        ............0=================  arrived at 1.2s
              5       1       0     0.93     0        1  1        ..............0===============  trusted, arrived at 1.4s
+
+        Each timeline mark is 100ms, and shows the fewest stripes in time.
+        = is all of them, + is more than 9, and . is away.
+
+        """,
+    }
+  })
+}
+
+test "an arrival can push a classroom deep enough to be late" with scenarios {
+  with_tool(() => {
+    school = "--centers 3 --stripes 1 --capacity 1,0,2"
+    network = "--feeds 1 --lead-in 2950ms --min-latency 50ms --max-latency 50ms"
+    lecture = "--length 3s --delay 100ms --arrive 3=1s"
+    expect run_command("{school} {network} {lecture}") == CommandResult {
+      stdout: """
+        Trees at the end of the lecture, as parent (children/capacity) -> children
+
+        Stripe 1 reaches 3 of 3
+          institute (1/1) -> 3
+            3 (1/2) -> 1
+              1 (1/1) -> 2
+
+        Stripes in time for playback, out of 1
+
+        center  relays  fewest  average  late  missing  gaps in  timeline                        note
+             1       1       0     0.96     0        1  1        ===========0==================
+             2       1       0     0.36    18        1  1        ===========0000000000000000000
+             3       1       0     0.95     0        1  1        ..........0===================  arrived at 1s
 
         Each timeline mark is 100ms, and shows the fewest stripes in time.
         = is all of them, + is more than 9, and . is away.
@@ -524,6 +686,39 @@ test "nothing is resent on a slow network that loses nothing" with scenarios {
 
         Resent by the institute: 0
         Classrooms with no gap: 3 of 3
+
+        """,
+    }
+  })
+}
+
+test "a network that loses everything leaves nothing to repair" with scenarios {
+  with_tool(() => {
+    school = "--centers 2 --stripes 2 --feeds 1 --capacity 1"
+    network = "--lead-in 950ms --min-latency 3ms --max-latency 5ms --loss 100"
+    expect run_command("{school} {network} --length 450ms --repair 3") == CommandResult {
+      stdout: """
+        Trees at the end of the lecture, as parent (children/capacity) -> children
+
+        Stripe 1 reaches 0 of 2
+          institute (0/1) -> -
+          not connected: 1 2
+
+        Stripe 2 reaches 0 of 2
+          institute (0/1) -> -
+          not connected: 1 2
+
+        Stripes in time for playback, out of 2
+
+        center  relays  fewest  average  late  missing  repaired  resent  gaps in  timeline  note
+             1       1       0     0.00     0       10         0       0  1 2      00000
+             2       2       0     0.00     0       10         0       0  1 2      00000
+
+        Each timeline mark is 100ms, and shows the fewest stripes in time.
+        = is all of them, + is more than 9, and . is away.
+
+        Resent by the institute: 0
+        Classrooms with no gap: 0 of 2
 
         """,
     }
@@ -929,10 +1124,39 @@ test "trusting a center that can feed nobody only changes its note" with scenari
   })
 }
 
-test "--trust takes a center's number" with scenarios {
+test "a trusted center that can feed nobody displaces nobody" with scenarios {
+  with_tool(() => {
+    school = "--centers 3 --stripes 1 --capacity 1,0,0"
+    expect run_command("{school} {quick} --trust 3 --arrive 3=1s") == CommandResult {
+      stdout: """
+        Trees at the end of the lecture, as parent (children/capacity) -> children
+
+        Stripe 1 reaches 2 of 3
+          institute (1/1) -> 1
+            1 (1/1) -> 2
+          not connected: 3
+
+        Stripes in time for playback, out of 1
+
+        center  relays  fewest  average  late  missing  gaps in  timeline                        note
+             1       1       1     1.00     0        0  -        ==============================
+             2       1       1     1.00     0        0  -        ==============================
+             3       1       0     0.00     0       20  1        ..........00000000000000000000  trusted, arrived at 1s
+
+        Each timeline mark is 100ms, and shows the fewest stripes in time.
+        = is all of them, + is more than 9, and . is away.
+
+        """,
+    }
+  })
+}
+
+test "--trust takes a center's number, which is checked last" with scenarios {
   with_tool(() => {
     expect run_command("--centers 5 --length 1s --trust 5").exit_code == 0
     expect run_command("--centers 5 --trust 6") == refusal("--trust: there's no center 6")
+    expect run_command("--arrive 1=2s --crash 1=1s --trust 21")
+      == refusal("center 1 departs before it arrives")
     refused = run_command("--trust 1 --trust {each("0", "-1", "21", "4294967296", "1=1s")}")
     expect refused.exit_code == 2 and refused.stdout == "" and refused.stderr.contains("--trust")
   })
