@@ -55,7 +55,7 @@ pub type ToParent =
   | report(ticket: Ticket, opening: Strength?)
   | leave(ticket: Ticket)
 
-// A center that has lost its place to a stronger one.
+// A center that has lost its place to a stronger one. displacement.stet says what happens next.
 pub data Displaced { id: NodeId, strength: Strength }
 
 // `owed` is the center that the child displaced to get its place. Any message can be lost or

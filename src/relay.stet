@@ -1,7 +1,8 @@
 // A node's part as a parent in one stripe's tree: whom it feeds, and where it sends the others.
 //
 // A Relay doesn't know where it hangs in the tree, so its owner passes in the ancestry to
-// advertise.
+// advertise. displacement.stet follows one displacement from start to end.
+import ./displacement { Displacement, Displacements, KeptPlace }
 import ./protocol {
   Displaced, Envelope, NodeId, Route, Strength, Ticket, Timing, ToChild, ToParent, institute_id,
   watcher,
@@ -16,13 +17,6 @@ pub data Child {
   heard_at: Duration,
 }
 
-// A place that's kept for a center which this relay displaced from its own parent.
-pub data KeptPlace { center: Displaced, since: Duration }
-
-// A place here that went to a stronger seeker. If it was only being kept, its center can't be told
-// until it asks for it.
-data Displacement { center: Displaced, by: NodeId, at: Duration, is_told: Bool }
-
 pub type Relay {
   pub readonly id: NodeId,
   pub readonly stripe: Stripe,
@@ -33,7 +27,7 @@ pub type Relay {
   pub readonly children: List<Child> = [],
   pub readonly kept: List<KeptPlace> = [],
   pub readonly last_owed: Ticket = 0,  // the latest of its own requests to have displaced a center
-  displacements: List<Displacement> = [],  // the recent ones, oldest first
+  displacements: Displacements = Displacements.new(),
   last_referral: Size = 0,  // a position in children
 }
   claim @children.size + @kept.size <= @capacity
@@ -120,7 +114,7 @@ pub fn Relay.receive(
 
   // A center whose kept place goes to another is remembered, along with the one that took it.
   claim every place in old @kept {
-    @kept.has(place) or from == place.center.id or any recent in @displacements {
+    @kept.has(place) or from == place.center.id or any recent in @displacements.recent {
       recent.center == place.center and recent.by == from and not recent.is_told
     }
   }
@@ -128,7 +122,7 @@ pub fn Relay.receive(
   // When it comes for that place, it's never left with nowhere to go, even if this relay is cut
   // off. It gets another place, or is told to ask again, or is sent to a center that took its
   // place.
-  spec is_expected = any recent in old @displacements {
+  spec is_expected = any recent in old @displacements.recent {
     recent.center.id == from and not recent.is_told
   }
 
@@ -137,7 +131,7 @@ pub fn Relay.receive(
       or (result.size == 1 and result[0].to == from and match result[0].message {
         :down(:turn_away(quoted, instead)) => quoted == ticket and instead == @id
         :down(:displace(quoted, by, _)) => quoted == ticket
-          and any recent in @displacements { recent.center.id == from and recent.by == by }
+          and any recent in @displacements.recent { recent.center.id == from and recent.by == by }
         else => false
       })
   }
@@ -247,7 +241,7 @@ fn Relay.answer(edit self, seeker: Child, ancestry: [NodeId]) -> List<Envelope> 
       and @kept[at].center.strength < seeker.strength
       and @children.all(child => child.strength >= @kept[at].center.strength) {
     center = @kept.remove(at).center
-    @displacements.push(Displacement { center, by: seeker.id, at: seeker.heard_at, is_told: false })
+    @displacements.add(Displacement { center, by: seeker.id, at: seeker.heard_at, is_told: false })
     @children.push(seeker)
     return [@advert(seeker, ancestry)]
   }
@@ -257,7 +251,7 @@ fn Relay.answer(edit self, seeker: Child, ancestry: [NodeId]) -> List<Envelope> 
       and @children[at].strength < seeker.strength {
     displaced = replace(edit @children[at], seeker)
     center = Displaced { id: displaced.id, strength: displaced.strength }
-    @displacements.push(Displacement { center, by: seeker.id, at: seeker.heard_at, is_told: true })
+    @displacements.add(Displacement { center, by: seeker.id, at: seeker.heard_at, is_told: true })
     return [@advert(seeker, ancestry), @dismissal(displaced.id, displaced.ticket)]
   }
 
@@ -267,21 +261,15 @@ fn Relay.answer(edit self, seeker: Child, ancestry: [NodeId]) -> List<Envelope> 
 
 // If the seeker has come for a kept place that was taken, tells it to follow the one that took it.
 fn Relay.send_after_taker(edit self, seeker: Child) -> Envelope? {
-  at = try @displacements.find_where(recent => recent.center.id == seeker.id and not recent.is_told)
-  @displacements[at].is_told = true
+  @displacements.mark_told(try @displacements.find_untold(seeker.id))
   @dismissal(seeker.id, seeker.ticket)
 }
 
 // Tells a center that it has no place here. The answer to its last report can overtake the news
 // that it was displaced, so that answer has to say as much.
 fn Relay.dismissal(self, id: NodeId, ticket: Ticket) -> Envelope {
-  displacement = @displacements.last_where(recent => recent.center.id == id)
-    else return @send(id, :turn_away(ticket, none))
-  @send(id, :displace(ticket, displacement.by, @owed_by(id)))
-}
-
-fn Relay.owed_by(self, id: NodeId) -> Displaced? {
-  @displacements.last_where(recent => recent.by == id)?.center
+  taker = @displacements.taker_from(id) else return @send(id, :turn_away(ticket, none))
+  @send(id, :displace(ticket, taker, @displacements.owed_by(id)))
 }
 
 // Picks a child that has an opening for this strength. The children take turns, so that a crowd of
@@ -319,7 +307,7 @@ pub fn Relay.tick(edit self, ancestry: [NodeId], timing: Timing, now: Duration) 
 
   @children.retain(child => now - child.heard_at <= timing.silence_limit())
   @kept.retain(place => now - place.since <= timing.keeping_limit())
-  @displacements.retain(recent => now - recent.at <= timing.keeping_limit())
+  @displacements.drop_expired(timing, now)
   @children.map(child => @advert(child, ancestry))
 }
 
@@ -344,7 +332,7 @@ pub fn Relay.goodbyes(self) -> List<Envelope> {
 }
 
 fn Relay.advert(self, child: Child, ancestry: [NodeId]) -> Envelope {
-  @send(child.id, :advert(child.ticket, copy ancestry, @owed_by(child.id)))
+  @send(child.id, :advert(child.ticket, copy ancestry, @displacements.owed_by(child.id)))
 }
 
 fn Relay.send(self, to: NodeId, take message: ToChild) -> Envelope {

@@ -1,4 +1,5 @@
 // A center's part as a child in one stripe's tree: finding a parent, keeping it and replacing it.
+import ./displacement { Displacer }
 import ./protocol { Envelope, NodeId, Strength, Ticket, Timing, ToParent, institute_id }
 import ./schedule { Stripe }
 
@@ -8,9 +9,6 @@ pub type Link =
   | attached(Parent)
 
 pub data Parent { id: NodeId, ancestry: List<NodeId>, heard_at: Duration }
-
-// The center that has just displaced this one, and may be keeping a place for it.
-data Displacer { id: NodeId, since: Duration, silent_since: Duration }
 
 pub type Uplink {
   pub readonly center: NodeId,
