@@ -3,7 +3,7 @@
 // In one displacement, a *seeker* asks a full *parent* for a place, and gets that of a *weaker*
 // center. Each of the three keeps one record.
 //
-// 1. The parent gives up the place, and logs a `Displacement` (`Relay.answer`). Its advert tells
+// 1. The parent gives up the place, and logs a `Displacement` (`Relay.displace`). Its advert tells
 //    the seeker that a place is `owed` to the weaker center, which it describes as a `Displaced`.
 //    Its `:displace` tells the weaker center who took the place. Either can be lost or overtaken,
 //    so its later messages repeat them from the log (`Relay.advert` and `Relay.dismissal`).

@@ -17,6 +17,21 @@ pub data Child {
   heard_at: Duration,
 }
 
+// What a relay decides to do about a request for a place.
+type Verdict =
+  // The seeker is the child at this position, and its advert may have been lost.
+  | renew(child: Size)
+  | ignore  // The seeker is a child, and this is an old request that was overtaken.
+  | admit  // A place is free, or is kept for the seeker.
+  | displace(Place)  // The seeker is stronger than the center that has this place.
+  | send_after_taker(untold: Size)  // The place that was kept for it went in this displacement.
+  | refer  // There's no place here, but there may be one further down.
+  | ask_later  // There's a place, but the relay is cut off.
+  | refuse
+
+// A position in a relay's children, or in its kept places.
+type Place = fed(Size) | kept(Size)
+
 pub type Relay {
   pub readonly id: NodeId,
   pub readonly stripe: Stripe,
@@ -187,7 +202,7 @@ pub fn Relay.receive(
     :ask(ticket, strength) => {
       // Until it reports, a relay is taken to have a free place.
       opening: Strength? = if strength.capacity > 0 { watcher } else { none }
-      @answer(Child { id: from, ticket, strength, opening, heard_at: now }, ancestry)
+      @answer(Child { id: from, ticket, strength, opening, heard_at: now }, ancestry, now)
     }
     :report(ticket, opening) => {
       at = @children.find_where(child => child.id == from and child.ticket == ticket)
@@ -203,7 +218,7 @@ pub fn Relay.receive(
   }
 }
 
-fn Relay.answer(edit self, seeker: Child, ancestry: [NodeId]) -> List<Envelope> {
+fn Relay.answer(edit self, seeker: Child, ancestry: [NodeId], now: Duration) -> List<Envelope> {
   // A child only loses its place to a stronger seeker, and only if no place is free.
   claim every child in old @children {
     if child.id != seeker.id and not @children.has(child) {
@@ -211,58 +226,89 @@ fn Relay.answer(edit self, seeker: Child, ancestry: [NodeId]) -> List<Envelope> 
     }
   }
 
-  // An ancestor would only close a loop.
-  if ancestry.has(seeker.id) { return [@send(seeker.id, :turn_away(seeker.ticket, none))] }
-
-  // A branch that's cut off has nothing to offer yet. A center that this relay displaced can get
-  // here before the news of that does, so it needs to know whether to ask again.
-  if ancestry.first() != institute_id {
-    has_place = @has_free_place() or @keeps_place_for(seeker.id)
-    if has_place { return [@send(seeker.id, :turn_away(seeker.ticket, @id))] }
-    return [@send_after_taker(seeker) else @send(seeker.id, :turn_away(seeker.ticket, none))]
+  match @verdict_on(seeker, ancestry) {
+    :renew(at) => {
+      @children[at] = seeker
+      [@advert(seeker, ancestry)]
+    }
+    :ignore => []
+    :admit => {
+      @kept.retain(place => place.center.id != seeker.id)
+      @children.push(seeker)
+      [@advert(seeker, ancestry)]
+    }
+    :displace(place) => @displace(place, seeker, ancestry, now)
+    :send_after_taker(untold) => {
+      @displacements.mark_told(untold)
+      [@dismissal(seeker.id, seeker.ticket)]
+    }
+    :refer => [@send(seeker.id, :turn_away(seeker.ticket, @next_referral(seeker.strength)))]
+    :ask_later => [@send(seeker.id, :turn_away(seeker.ticket, @id))]
+    :refuse => [@send(seeker.id, :turn_away(seeker.ticket, none))]
   }
-
-  if @children.find_where(child => child.id == seeker.id) is some(at) {
-    // Either our advert was lost, or this request is an old one that was overtaken.
-    if seeker.ticket < @children[at].ticket { return [] }
-    @children[at] = seeker
-    return [@advert(seeker, ancestry)]
-  }
-
-  // A place that was kept for this seeker is free to it.
-  @kept.retain(place => place.center.id != seeker.id)
-  if @has_free_place() {
-    @children.push(seeker)
-    return [@advert(seeker, ancestry)]
-  }
-
-  // A kept place goes before that of a child that's no weaker, since nobody is being fed in it.
-  if @kept.find_min_by(place => place.center.strength) is some(at)
-      and @kept[at].center.strength < seeker.strength
-      and @children.all(child => child.strength >= @kept[at].center.strength) {
-    center = @kept.remove(at).center
-    @displacements.add(Displacement { center, by: seeker.id, at: seeker.heard_at, is_told: false })
-    @children.push(seeker)
-    return [@advert(seeker, ancestry)]
-  }
-
-  // The seeker can feed more than the child that it displaces, so that child tries it next.
-  if @children.find_min_by(child => child.strength) is some(at)
-      and @children[at].strength < seeker.strength {
-    displaced = replace(edit @children[at], seeker)
-    center = Displaced { id: displaced.id, strength: displaced.strength }
-    @displacements.add(Displacement { center, by: seeker.id, at: seeker.heard_at, is_told: true })
-    return [@advert(seeker, ancestry), @dismissal(displaced.id, displaced.ticket)]
-  }
-
-  if @send_after_taker(seeker) is some(news) { return [news] }
-  [@send(seeker.id, :turn_away(seeker.ticket, @next_referral(seeker.strength)))]
 }
 
-// If the seeker has come for a kept place that was taken, tells it to follow the one that took it.
-fn Relay.send_after_taker(edit self, seeker: Child) -> Envelope? {
-  @displacements.mark_told(try @displacements.find_untold(seeker.id))
-  @dismissal(seeker.id, seeker.ticket)
+fn Relay.verdict_on(self, seeker: Child, ancestry: [NodeId]) -> Verdict {
+  // An ancestor would only close a loop.
+  if ancestry.has(seeker.id) { return :refuse }
+
+  is_cut_off = ancestry.first() != institute_id
+  has_room = @has_free_place() or @keeps_place_for(seeker.id)
+  if is_cut_off {
+    // This branch has nothing to offer yet. A center that this relay displaced can get here before
+    // the news of that does, so it needs to know whether to ask again.
+    if has_room { return :ask_later }
+  } else {
+    if @children.find_where(child => child.id == seeker.id) is some(at) {
+      return if seeker.ticket < @children[at].ticket { :ignore } else { :renew(at) }
+    }
+
+    if has_room { return :admit }
+    if @place_to_take(seeker.strength) is some(place) { return :displace(place) }
+  }
+
+  if @displacements.find_untold(seeker.id) is some(untold) { return :send_after_taker(untold) }
+  if is_cut_off { :refuse } else { :refer }
+}
+
+// The weakest center's place, if this strength beats it. A kept place goes before that of a child
+// that's no weaker, since nobody is being fed in it.
+fn Relay.place_to_take(self, strength: Strength) -> Place? {
+  if @kept.find_min_by(place => place.center.strength) is some(at)
+      and @kept[at].center.strength < strength
+      and @children.all(child => child.strength >= @kept[at].center.strength) {
+    return :kept(at)
+  }
+
+  at = try @children.find_min_by(child => child.strength)
+  if @children[at].strength < strength { :fed(at) } else { none }
+}
+
+// Gives the seeker a weaker center's place. A child is told at once, by the ticket that it holds.
+// A center whose place was only kept has no ticket here, so it's told when it asks.
+fn Relay.displace(
+  edit self,
+  place: Place,
+  seeker: Child,
+  ancestry: [NodeId],
+  now: Duration,
+) -> List<Envelope> {
+  proved require not @feeds(seeker.id)
+
+  (center, held): (Displaced, Ticket?) = match place {
+    :fed(at) => {
+      child = replace(edit @children[at], seeker)
+      (Displaced { id: child.id, strength: child.strength }, child.ticket)
+    }
+    :kept(at) => {
+      @children.push(seeker)
+      (@kept.remove(at).center, none)
+    }
+  }
+
+  @displacements.add(Displacement { center, by: seeker.id, at: now, is_told: held is not none })
+  advert = @advert(seeker, ancestry)
+  if held is some(ticket) { [advert, @dismissal(center.id, ticket)] } else { [advert] }
 }
 
 // Tells a center that it has no place here. The answer to its last report can overtake the news
