@@ -299,13 +299,8 @@ pub fn Center.receive(edit self, envelope: Envelope, now: Duration) -> List<Enve
       @relay.resend(from, numbers.filter(number => @playback.can_resend(stripe, number, now)))
     }
     :up(_) | :repair(_) => []
-    // Its request displaced a center, but the answer was lost. If it refused the place now, a
-    // waiting center could take it, and this one would have to displace a second, with no place to
-    // keep.
-    :down(:advert(ticket, ancestry, some(_)))
-      if @uplinks[stripe].has_just_given_up(ticket) and not ancestry.has(@relay.id) =>
-        @uplinks[stripe].ask_again(from, now)
-    :down(:advert(ticket, ancestry, _)) => @uplinks[stripe].hear_advert(from, ticket, ancestry, now)
+    :down(:advert(ticket, ancestry, owed)) =>
+      @uplinks[stripe].hear_advert(from, ticket, ancestry, owed, now)
     :down(:turn_away(ticket, instead)) =>
       @uplinks[stripe].hear_turn_away(from, ticket, instead, now)
     :down(:displace(ticket, by, _)) => @uplinks[stripe].hear_displace(from, ticket, by, now)

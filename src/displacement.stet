@@ -8,7 +8,7 @@
 //    Its `:displace` tells the weaker center who took the place. Either can be lost or overtaken,
 //    so its later messages repeat them from the log (`Relay.advert` and `Relay.dismissal`).
 // 2. The seeker hears what it owes, and sets a free place aside as a `KeptPlace`
-//    (`Relay.keep_place`). If it had given up on an answer, it asks again (`Center.receive`).
+//    (`Relay.keep_place`). If it had given up on an answer, it asks again (`Uplink.hear_advert`).
 // 3. The weaker center notes the seeker as its `Displacer`, and asks it for a place
 //    (`Uplink.hear_displace`). It goes on asking if the seeker is cut off (`Uplink.hear_turn_away`)
 //    or doesn't answer (`Uplink.tick`).

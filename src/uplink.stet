@@ -1,6 +1,6 @@
 // A center's part as a child in one stripe's tree: finding a parent, keeping it and replacing it.
 import ./displacement { Displacer }
-import ./protocol { Envelope, NodeId, Strength, Ticket, Timing, ToParent, institute_id }
+import ./protocol { Displaced, Envelope, NodeId, Strength, Ticket, Timing, ToParent, institute_id }
 import ./schedule { Stripe }
 
 pub type Link =
@@ -46,11 +46,6 @@ pub fn Uplink.is_current(self, from: NodeId, ticket: Ticket) -> Bool {
   }
 }
 
-// Whether this is the ticket of a request that it gave up on, and it has made none since.
-pub fn Uplink.has_just_given_up(self, ticket: Ticket) -> Bool {
-  @link is :resting and ticket == @ticket
-}
-
 // Every advert is checked, and not just the first, because two cut-off branches can each attach
 // under the other before either hears of it. The loop shows once the ancestry has gone around.
 pub fn Uplink.hear_advert(
@@ -58,22 +53,43 @@ pub fn Uplink.hear_advert(
   from: NodeId,
   ticket: Ticket,
   ancestry: [NodeId],
+  owed: Displaced?,
   now: Duration,
 ) -> List<Envelope> {
   spec is_current = old @is_current(from, ticket)
-  claim if not is_current { @link == old @link }
+  spec is_taken_up = old @link is :resting
+    and ticket == old @ticket
+    and owed is not none
+    and not ancestry.has(old @center)
+  claim if not is_current {
+    @link == if is_taken_up { :asking(from, now) } else { old @link }
+  }
+
   claim if is_current and ancestry.has(@center) { @link is not :attached(_) }
   claim if is_current and not ancestry.has(@center) {
     @link is :attached(parent) and parent.id == from and parent.ancestry == ancestry
   }
 
   refusal = @send(from, :leave(ticket))
-  if not @is_current(from, ticket) { return [refusal] }
-  if ancestry.has(@center) { return [refusal] + @try_next_lead(now) }
+  is_loop = ancestry.has(@center)
+  if not @is_current(from, ticket) {
+    // Its request displaced a center, but the answer was lost. If it refused the place now, a
+    // waiting center could take it, and this one would have to displace a second, with no place to
+    // keep.
+    is_worth_taking_up = owed is not none and @has_just_given_up(ticket) and not is_loop
+    return if is_worth_taking_up { @send_request(from, now) } else { [refusal] }
+  }
+
+  if is_loop { return [refusal] + @try_next_lead(now) }
 
   @link = :attached(Parent { id: from, ancestry: copy ancestry, heard_at: now })
   @leads = ancestry.filter(ancestor => ancestor != from)
   []
+}
+
+// Whether this is the ticket of a request that it gave up on, and it has made none since.
+fn Uplink.has_just_given_up(self, ticket: Ticket) -> Bool {
+  @link is :resting and ticket == @ticket
 }
 
 // A packet shows that the parent is still there, even if its adverts are being lost.
@@ -125,7 +141,7 @@ pub fn Uplink.tick(edit self, opening: Strength?, timing: Timing, now: Duration)
     :resting => @ask(institute_id, now)
     :asking(_, since) if now - since <= timing.round_trip => []
     :asking(node, _) => if @waits_for(node, timing, now) {
-      @ask_again(node, now)
+      @send_request(node, now)
     } else {
       @try_next_lead(now)
     }
@@ -154,14 +170,15 @@ fn Uplink.try_next_lead(edit self, now: Duration) -> List<Envelope> {
   []
 }
 
+// Starts a new request, which makes any answer to an earlier one stale.
 fn Uplink.ask(edit self, node: NodeId, now: Duration) -> List<Envelope> {
   @ticket += 1
-  @ask_again(node, now)
+  @send_request(node, now)
 }
 
-// Repeats the latest request. It keeps its ticket, so that if the place was given and just the
-// answer was lost, the adverts that follow aren't refused as stale.
-pub fn Uplink.ask_again(edit self, node: NodeId, now: Duration) -> List<Envelope> {
+// Asks for a place with the present ticket. A request is repeated this way, so that if the place
+// was given and just the answer was lost, the adverts that follow aren't refused as stale.
+fn Uplink.send_request(edit self, node: NodeId, now: Duration) -> List<Envelope> {
   @link = :asking(node, now)
   [@send(node, :ask(@ticket, @strength))]
 }

@@ -17,7 +17,7 @@ fn asking_5() -> Uplink {
 
 fn under_5() -> Uplink {
   var uplink = asking_5()
-  expect uplink.hear_advert(5, 2, [0, 4, 5], 0s).is_empty()
+  expect uplink.hear_advert(5, 2, [0, 4, 5], none, 0s).is_empty()
   uplink
 }
 
@@ -31,14 +31,15 @@ test "a center follows a referral, attaches and reports to its parent" {
 test "a center refuses an offer whose ancestry includes it" {
   var uplink = asking_5()
   ancestry: List<NodeId> = each([0, 9, 5], [9, 5], [0, 5, 9])
-  expect uplink.hear_advert(5, 2, ancestry, 0s) == [up(5, :leave(2))]
+  expect uplink.hear_advert(5, 2, ancestry, none, 0s) == [up(5, :leave(2))]
   expect uplink.parent() is none
   expect uplink.ancestry() == [9]
 }
 
 test "a center leaves a parent whose ancestry comes to include it" {
   var uplink = under_5()
-  expect uplink.hear_advert(5, 2, [9, 7, 5], 0s) == [up(5, :leave(2)), up(4, :ask(3, untrusted(3)))]
+  expect uplink.hear_advert(5, 2, [9, 7, 5], none, 0s)
+    == [up(5, :leave(2)), up(4, :ask(3, untrusted(3)))]
   expect uplink.parent() is none
 }
 
@@ -91,7 +92,7 @@ test "a center doesn't wait for any other node that's cut off" {
 test "messages from an earlier attempt don't disturb the present parent" {
   var uplink = under_5()
   from = each(0, 5)
-  expect uplink.hear_advert(from, 1, [0], 0s) == [up(from, :leave(1))]
+  expect uplink.hear_advert(from, 1, [0], none, 0s) == [up(from, :leave(1))]
   expect uplink.hear_turn_away(from, 1, 8, 0s).is_empty()
   expect uplink.hear_displace(from, 1, 8, 0s).is_empty()
   expect uplink.ancestry() == [0, 4, 5, 9]
