@@ -2,12 +2,15 @@
 // nodes only from the messages that it's given, and acts only by the ones that it returns.
 import ./playback { Fate, Playback }
 import ./protocol {
-  Envelope, NodeId, Timing, advertises_only, institute_id, resends, strength_in_own_stripe, watcher,
+  Envelope, NodeId, Ticket, Timing, advertises_only, institute_id, resends, strength_in_own_stripe,
+  watcher,
 }
 import ./relay { Relay }
 import ./requester { Requester }
 import ./schedule { Schedule, Stripe }
 import ./uplink { Uplink }
+
+part promises
 
 pub type Center {
   pub readonly is_trusted: Bool,
@@ -93,194 +96,52 @@ spec fn asks_truthfully(center: Center, sent: [Envelope]) -> Bool {
   }
 }
 
+// The claims that take `call` are spelled out in promises.stet, under the same headings.
 pub fn Center.receive(edit self, envelope: Envelope, now: Duration) -> List<Envelope> {
   require envelope.stripe < @uplinks.size
+  spec call = Call { before: old self, envelope, now, sent: result }
   claim is_parent_only_in(@relay.stripe, result)
   claim every sent in result { sent.from == @relay.id }
   claim asks_truthfully(self, result)
 
   // Trouble in one tree doesn't spread to another.
   claim every sent in result { sent.stripe == envelope.stripe }
+  claim if envelope.stripe != @relay.stripe { @relay == old @relay }
   claim @uplinks.size == old @uplinks.size and every stripe in 0..@uplinks.size {
     if stripe != envelope.stripe { @uplinks[stripe] == (old @uplinks)[stripe] }
   }
 
-  claim if envelope.stripe != @relay.stripe { @relay == old @relay }
+  // Packets. No message moves their deadlines.
+  claim @playback.schedule == old @playback.schedule
+  claim @forwards_just_first_copies(call)
+  claim @plays_just_what_is_in_time(call)
+  claim @marks_each_packet_once(call)
 
-  // The first copy of a packet in the assigned stripe goes to each child. No other is uploaded,
-  // unless it's asked for.
-  claim if envelope.message is :down(:packet(number, route)) {
-    is_new = old @playback.fates[envelope.stripe][number] == :missing
-    if is_new and envelope.stripe == @relay.stripe {
-      result.size == @relay.children.size and every at, sent in result {
-        sent.to == @relay.children[at].id
-          and sent.message
-            == :down(:packet(number, if route == :live { :live } else { :resent_above }))
-      }
-    } else {
-      result.is_empty()
-    }
-  } else if envelope.message is not :repair(_) {
-    every sent in result { sent.message is not :down(:packet(_, _)) }
-  }
-
-  // Its own child, in the assigned stripe, gets the first of the packets that it asks for which are
-  // here and could still be played, until the allowance is spent. Nobody else gets any.
-  claim if envelope.message is :repair(numbers) {
-    if envelope.stripe == @relay.stripe and @relay.feeds(envelope.from) {
-      held = numbers.filter(number => {
-        @playback.fates[envelope.stripe].get(number) is some(:played | :repaired | :late)
-          and now <= @playback.schedule.deadline(number)
-      })
-
-      resends(held[..min(held.size, @relay.allowance - old @relay.spent)], envelope, result)
-    } else {
-      result.is_empty()
-    }
-  }
-
-  // What it resends is counted, and taken from its allowance. Nothing else is.
-  spec resent = if envelope.message is :repair(_) { result.size } else { 0 }
-  claim @relay.spent == old @relay.spent + resent and @relay.resent == old @relay.resent + resent
-
-  // Only a beat makes it ask for packets.
+  // Repair. Only a beat makes it ask for packets.
   claim every sent in result { sent.message is not :repair(_) }
+  claim @resends_just_what_it_may(call)
+  claim @counts_what_it_resends(call)
+  claim @marks_repairs(call)
+  claim @remembers_requests(call)
+  claim @repairs_without_changing_places(call)
 
-  // No message makes it forget a request. It notes a packet from before it arrived exactly when its
-  // own child asks for that one.
-  claim every stripe, before in old @requesters {
-    after = @requesters[stripe]
-    after.recent == before.recent and after.arrival == before.arrival and every number: Size {
-      is_asked_for = envelope.message is :repair(numbers)
-        and numbers.has(number)
-        and stripe == envelope.stripe
-        and stripe == @relay.stripe
-        and @relay.feeds(envelope.from)
-      after.wanted.has(number)
-        == (before.wanted.has(number) or (is_asked_for and 100ms * number < before.arrival))
-    }
-  }
-
-  // A request for packets doesn't break a child's silence, or change anyone's place.
-  claim if envelope.message is :repair(_) {
-    @relay.children == old @relay.children and @relay.kept == old @relay.kept
-  }
-
-  // An advert that names this center as an ancestor never wins it a parent, or keeps one.
-  claim if envelope.message is :down(:advert(ticket, ancestry, _)) and ancestry.has(@relay.id) {
-    before = (old @uplinks)[envelope.stripe]
-    if before.is_current(envelope.from, ticket) {
-      @uplinks[envelope.stripe].link is not :attached(_)
-    } else {
-      @uplinks[envelope.stripe].link == before.link
-    }
-  }
-
-  // A center advertises its parent's ancestry with itself added, so a loop brings its own id back.
+  // Parents. It advertises its parent's ancestry and itself, so a loop brings its own id back.
   claim advertises_only(line_down_to(self), result)
+  claim @refuses_loops(call)
+  claim @holds_last_accepted_ancestry(call)
+  claim @keeps_parent_unless_dismissed(call)
+  claim @notes_when_parent_is_heard(call)
 
-  // What it holds as its parent's ancestry is that of the last advert that it accepted.
-  claim {
-    before = (old @uplinks)[envelope.stripe]
-    link = @uplinks[envelope.stripe].link
-    if envelope.message is :down(:advert(ticket, ancestry, _))
-        and before.is_current(envelope.from, ticket)
-        and not ancestry.has(@relay.id) {
-      link is :attached(parent) and parent.id == envelope.from and parent.ancestry == ancestry
-    } else if link is :attached(parent) {
-      before.link is :attached(was) and parent.id == was.id and parent.ancestry == was.ancestry
-    }
-  }
-
-  // A message only costs it its parent if that parent turns it away or advertises a loop.
-  claim {
-    before = (old @uplinks)[envelope.stripe]
-    is_dismissal = match envelope.message {
-      :down(:turn_away(ticket, _) | :displace(ticket, _, _)) =>
-        before.is_current(envelope.from, ticket)
-      :down(:advert(ticket, ancestry, _)) =>
-        before.is_current(envelope.from, ticket) and ancestry.has(@relay.id)
-      else => false
-    }
-
-    if before.link is :attached(was) and not is_dismissal {
-      @uplinks[envelope.stripe].parent() == was.id
-    }
-  }
-
-  // Each packet or advert from its parent breaks that parent's silence, and nothing else does.
-  claim if @uplinks[envelope.stripe].link is :attached(parent) {
-    before = (old @uplinks)[envelope.stripe]
-    is_heard = match envelope.message {
-      :down(:packet(_, _)) => envelope.from == parent.id
-      :down(:advert(ticket, _, _)) => before.is_current(envelope.from, ticket)
-      else => false
-    }
-
-    if is_heard { parent.heard_at == now } else { before.link == :attached(parent) }
-  }
-
-  // It takes no new child while it's cut off, and never one of its own ancestors.
-  claim every child in @relay.children {
-    line = line_down_to(self)
-    (old @relay).feeds(child.id) or (line[0] == institute_id and not line.has(child.id))
-  }
-
-  // Its relay answers each request in the assigned stripe.
+  // Children. Its relay answers each request in the assigned stripe.
+  claim @admits_no_ancestor_and_none_while_cut_off(call)
   claim if envelope.stripe == @relay.stripe and envelope.message is :up(request) {
     Relay.receive(_, envelope.from, request, line_down_to(self), now) returned result
   }
 
-  // The first news that it displaced a center makes it keep a free place for that one.
-  claim if envelope.stripe == @relay.stripe
-      and envelope.message
-        is :down(:advert(ticket, _, some(owed)) | :displace(ticket, _, some(owed)))
-      and ticket > old @relay.last_owed
-      and old @relay.children.size + old @relay.kept.size < @relay.capacity {
-    @relay.keeps_place_for(owed.id) or @relay.feeds(owed.id)
-  }
-
-  // Only a request takes a kept place away.
-  claim if envelope.message is :down(_) {
-    every place in old @relay.kept { @relay.kept.has(place) }
-  }
-
-  // It keeps a place for nobody else, and doesn't restart the time of one that's kept already.
-  claim every place in @relay.kept {
-    is_owed = envelope.message is :down(:advert(_, _, some(owed)) | :displace(_, _, some(owed)))
-      and owed == place.center
-    (old @relay.kept).has(place)
-      or (is_owed and place.since == now and not (old @relay).keeps_place_for(place.center.id))
-  }
-
-  // Nothing counts as played except a packet that was here by its deadline, and each of those does.
-  claim @playback.schedule == old @playback.schedule
-  claim every stripe, fates in @playback.fates {
-    every number, fate in fates {
-      was = (old @playback.fates)[stripe][number]
-      is_this_packet =
-        stripe == envelope.stripe and envelope.message is :down(:packet(came, _)) and came == number
-      is_in_time = was == :missing and is_this_packet and now <= @playback.schedule.deadline(number)
-      (fate is :played | :repaired) == (was is :played | :repaired or is_in_time)
-    }
-  }
-
-  // Every packet that comes is marked, late or not, and a mark is for good.
-  claim every stripe, fates in @playback.fates {
-    every number, fate in fates {
-      was = (old @playback.fates)[stripe][number]
-      is_this_packet =
-        stripe == envelope.stripe and envelope.message is :down(:packet(came, _)) and came == number
-      if was == :missing and is_this_packet { fate != :missing } else { fate == was }
-    }
-  }
-
-  // A packet counts as repaired exactly if its first copy is in time, and had been resent.
-  claim if envelope.message is :down(:packet(number, route))
-      and old @playback.fates[envelope.stripe][number] == :missing {
-    (@playback.fates[envelope.stripe][number] == :repaired)
-      == (route != :live and now <= @playback.schedule.deadline(number))
-  }
+  // Kept places.
+  claim @keeps_place_that_it_owes(call)
+  claim @keeps_no_other_place(call)
+  claim @loses_kept_place_only_to_request(call)
 
   Envelope { from, stripe, message, .. } = envelope
   if stripe == @relay.stripe
