@@ -1,19 +1,33 @@
 // Describes a finished lecture. People count stripes from 1.
 import unicode { Align }
-import ./plan { Classroom }
+import ./plan { Classroom, Plan }
 import ./playback { Playback }
 import ./protocol { NodeId, institute_id }
 import ./schedule { Stripe, sent_at }
 import ./simulation { Simulation }
-import ./tally { Tally, fewest_played, repaired }
+import ./tally { Tally, fewest_played }
 
 const timeline_width = 30
+
+// The columns of the table of classrooms, from left to right.
+table Column | heading: Str | alignment: Align | needs_repair: Bool {
+  center     | "center"     | :right           | false
+  relays     | "relays"     | :right           | false
+  fewest     | "fewest"     | :right           | false
+  average    | "average"    | :right           | false
+  late       | "late"       | :right           | false
+  missing    | "missing"    | :right           | false
+  repaired   | "repaired"   | :right           | true
+  resent     | "resent"     | :right           | true
+  gaps       | "gaps in"    | :left            | false
+  timeline   | "timeline"   | :left            | false
+  note       | "note"       | :left            | false
+}
 
 pub fn describe(ended: Simulation) -> Text {
   var text = "Trees at the end of the lecture, as parent (children/capacity) -> children\n\n"
   for stripe in 0..ended.plan.schedule.stripes { text.add("{tree(ended, stripe)}\n") }
   text.add(reception(ended))
-  if ended.plan.repair is not none { text.add("\n{repair_summary(ended)}") }
   text
 }
 
@@ -46,88 +60,96 @@ fn list(numbers: [Size]) -> Text {
   if numbers.is_empty() { "-" } else { numbers.map(number => "{number}").join(" ") }
 }
 
+fn columns_for(plan: Plan) -> List<Column> {
+  claim result.size == if plan.repair is none { 9 } else { 11 }
+  claim result[..6] == [Column.center, :relays, :fewest, :average, :late, :missing]
+  claim if plan.repair is not none { result[6..8] == [Column.repaired, :resent] }
+  claim result[result.size - 3..] == [Column.gaps, :timeline, :note]
+
+  Column.all.filter(column => plan.repair is not none or not column.needs_repair)
+}
+
+// The table of classrooms, with its key, and the totals if repair was asked for.
 fn reception(ended: Simulation) -> Text {
-  // Below its heading, the table has each center's row, and nothing else.
+  // Below its heading, the table has each center's row, from its own marks, and nothing else.
   spec per_mark = max(ended.plan.schedule.packets.ceil_div(timeline_width), 1)
   claim before unicode.format_table(table_rows, _) {
-    table_rows.size == ended.centers.size + 1
-      and every id in 1..table_rows.size { table_rows[id] == reception_row(ended, id, per_mark) }
+    table_rows.size == ended.centers.size + 1 and every id in 1..table_rows.size {
+      counted = Tally.of(ended.plan.classrooms[id - 1], ended.centers[id - 1].playback)
+      table_rows[id] == reception_row(ended, id, counted, columns_for(ended.plan), per_mark)
+    }
   }
 
   schedule = ended.plan.schedule
   packets_per_mark = max(schedule.packets.ceil_div(timeline_width), 1)
-  var headings: List<Text> = ["center", "relays", "fewest", "average", "late", "missing"]
-  if ended.plan.repair is not none { headings.append(["repaired", "resent"]) }
-  alignments = List.filled(headings.size, Align.right)
-  headings.append(["gaps in", "timeline", "note"])
+  columns = columns_for(ended.plan)
+  var rows: List<List<Text>> = [columns.map(column => "{column.heading}")]
 
-  var rows: List<List<Text>> = [headings]
-  for id in 1..=ended.centers.size { rows.push(reception_row(ended, id, packets_per_mark)) }
-
-  """
-    Stripes in time for playback, out of {schedule.stripes}
-
-    {unicode.format_table(rows, alignments)}
-    Each timeline mark is {sent_at(packets_per_mark)}, and shows the fewest stripes in time.
-    = is all of them, + is more than 9, and . is away.
-
-    """
-}
-
-fn reception_row(ended: Simulation, id: NodeId, packets_per_mark: Size) -> List<Text> {
-  // The cells under fewest, average, late, missing, repaired and timeline are from this center's
-  // own marks, and the one under resent is from its own count.
-  spec planned = ended.plan.classrooms[id - 1]
-  spec marks = ended.centers[id - 1].playback
-  spec counted = Tally.of(planned, marks)
-  claim result.size == if ended.plan.repair is none { 9 } else { 11 }
-  claim result[0] == "{id}" and result[1] == "{planned.stripe + 1}"
-  claim result[2] == if counted.in_time.min() is some(fewest) { "{fewest}" } else { "-" }
-  claim result[3] == average(counted.in_time)
-  claim result[4] == "{counted.late}" and result[5] == "{counted.missing}"
-  claim result[result.size - 2] == timeline(planned, marks, packets_per_mark)
-  claim if ended.plan.repair is not none {
-    result[6] == "{repaired(planned, marks)}"
-      and result[7] == "{ended.centers[id - 1].relay.resent}"
-  }
-
-  room = ended.plan.classrooms[id - 1]
-  playback = ended.center(id).playback
-  tally = Tally.of(room, playback)
-  var cells: List<Text> = [
-    "{id}",
-    "{room.stripe + 1}",
-    if tally.in_time.min() is some(fewest) { "{fewest}" } else { "-" },
-    average(tally.in_time),
-    "{tally.late}",
-    "{tally.missing}",
-  ]
-  if ended.plan.repair is not none {
-    cells.append(["{repaired(room, playback)}", "{ended.center(id).relay.resent}"])
-  }
-
-  cells.append([
-    list(tally.gaps.map(stripe => Size(stripe + 1))),
-    timeline(room, playback, packets_per_mark),
-    note(room),
-  ])
-  cells
-}
-
-fn repair_summary(ended: Simulation) -> Text {
+  // A tally is as long as the lecture, so each is used for the totals here, and isn't kept.
   var attending = 0, with_no_gap = 0
-  for at, room in ended.plan.classrooms {
-    tally = Tally.of(room, ended.centers[at].playback)
+  for id in 1..=ended.centers.size {
+    tally = Tally.of(ended.plan.classrooms[id - 1], ended.center(id).playback)
+    rows.push(reception_row(ended, id, tally, columns, packets_per_mark))
     if tally.in_time.is_empty() { continue }
     attending += 1
     if tally.gaps.is_empty() { with_no_gap += 1 }
   }
 
-  """
-    Resent by the institute: {ended.institute.relays.sum(relay => relay.resent)}
-    Classrooms with no gap: {with_no_gap} of {attending}
+  var text = """
+    Stripes in time for playback, out of {schedule.stripes}
+
+    {unicode.format_table(rows, columns.map(column => column.alignment))}
+    Each timeline mark is {sent_at(packets_per_mark)}, and shows the fewest stripes in time.
+    = is all of them, + is more than 9, and . is away.
 
     """
+  if ended.plan.repair is not none {
+    text.add("\nResent by the institute: {ended.institute.relays.sum(relay => relay.resent)}\n")
+    text.add("Classrooms with no gap: {with_no_gap} of {attending}\n")
+  }
+
+  text
+}
+
+fn reception_row(
+  ended: Simulation,
+  id: NodeId,
+  tally: Tally,
+  columns: [Column],
+  packets_per_mark: Size,
+) -> List<Text> {
+  // Each cell has the number that its column names, for this center.
+  spec planned = ended.plan.classrooms[id - 1]
+  claim result.size == columns.size and every at, shown in result {
+    match columns[at] {
+      :center => shown == "{id}"
+      :relays => shown == "{planned.stripe + 1}"
+      :fewest => shown == if tally.in_time.min() is some(fewest) { "{fewest}" } else { "-" }
+      :average => shown == average(tally.in_time)
+      :late => shown == "{tally.late}"
+      :missing => shown == "{tally.missing}"
+      :repaired => shown == "{tally.repaired}"
+      :resent => shown == "{ended.centers[id - 1].relay.resent}"
+      :timeline => shown == timeline(planned, ended.centers[id - 1].playback, packets_per_mark)
+      :gaps | :note => true
+    }
+  }
+
+  room = ended.plan.classrooms[id - 1]
+  center = ended.center(id)
+  columns.map(column => match column {
+    :center => "{id}"
+    :relays => "{room.stripe + 1}"
+    :fewest => if tally.in_time.min() is some(fewest) { "{fewest}" } else { "-" }
+    :average => average(tally.in_time)
+    :late => "{tally.late}"
+    :missing => "{tally.missing}"
+    :repaired => "{tally.repaired}"
+    :resent => "{center.relay.resent}"
+    :gaps => list(tally.gaps.map(stripe => Size(stripe + 1)))
+    :timeline => timeline(room, center.playback, packets_per_mark)
+    :note => note(room)
+  })
 }
 
 fn timeline(room: Classroom, playback: Playback, packets_per_mark: Size) -> Text {

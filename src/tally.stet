@@ -8,6 +8,7 @@ pub data Tally {
   in_time: List<Int>,  // how many stripes were played, for each packet number that it attended
   late: Int,
   missing: Int,
+  repaired: Int,       // how many of the packets that were played had been resent
   gaps: List<Stripe>,  // the stripes that have a late or missing packet
 }
 
@@ -28,6 +29,7 @@ pub fn Tally.of(room: Classroom, playback: Playback) -> Tally {
 
   claim result.late == numbers.sum(number => stripes_with(:late, playback, number))
   claim result.missing == numbers.sum(number => stripes_with(:missing, playback, number))
+  claim result.repaired == numbers.sum(number => stripes_with(:repaired, playback, number))
   claim every stripe, fates in playback.fates {
     result.gaps.has(stripe) == any number in numbers { fates[number] is :late | :missing }
   }
@@ -38,24 +40,29 @@ pub fn Tally.of(room: Classroom, playback: Playback) -> Tally {
 
   watched = attended(room, playback.schedule, 0, playback.schedule.packets)
   proof each_has_one_fate(playback, watched)
-  stripes = List.filled_by(playback.fates.size, stripe => Stripe(stripe))
-  Tally {
-    in_time: watched.map(number => playback.stripes_played(number)),
-    late: watched.sum(number => playback.fates.count(stripe => stripe[number] == :late)),
-    missing: watched.sum(number => playback.fates.count(stripe => stripe[number] == :missing)),
-    gaps: stripes.filter(
-      stripe => watched.any(number => not playback.fates[stripe][number].is_played())
-    ),
+  var in_time = List<Int>(), late = 0, missing = 0, repaired = 0
+  in_time.reserve(watched.size)
+  for number in watched {
+    var played = 0
+    for fates in playback.fates {
+      match fates[number] {
+        :played => played += 1
+        :repaired => {
+          played += 1
+          repaired += 1
+        }
+        :late => late += 1
+        :missing => missing += 1
+      }
+    }
+
+    in_time.push(played)
   }
-}
 
-// How many of the packets that the classroom attended and played had been resent.
-pub fn repaired(room: Classroom, playback: Playback) -> Int {
-  spec numbers = attended(room, playback.schedule, 0, playback.schedule.packets)
-  claim result == numbers.sum(number => stripes_with(:repaired, playback, number))
-
-  attended(room, playback.schedule, 0, playback.schedule.packets)
-    .sum(number => playback.fates.count(stripe => stripe[number] == :repaired))
+  stripes = List.filled_by(playback.fates.size, stripe => Stripe(stripe))
+  gaps =
+    stripes.filter(stripe => watched.any(number => not playback.fates[stripe][number].is_played()))
+  Tally { in_time, late, missing, repaired, gaps }
 }
 
 // The fewest stripes that were played for any packet number from `first` up to `end`, or none if

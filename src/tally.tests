@@ -16,7 +16,7 @@ const stayed = Classroom { capacity: 0, stripe: 0 }
 
 test "a late packet counts as late, and not as played" {
   expect Tally.of(stayed, patchy())
-    == Tally { in_time: [2, 1, 2, 2, 0, 2], late: 2, missing: 1, gaps: [0, 1] }
+    == Tally { in_time: [2, 1, 2, 2, 0, 2], late: 2, missing: 1, repaired: 0, gaps: [0, 1] }
 }
 
 test "a packet counts if the classroom was there from its sending until after its deadline" {
@@ -26,7 +26,15 @@ test "a packet counts if the classroom was there from its sending until after it
     departure: Departure { at: 500ms, manner: :leave },
   }
 
-  expect Tally.of(room, patchy()) == Tally { in_time: [1, 2, 2], late: 1, missing: 0, gaps: [0] }
+  expect Tally.of(room, patchy())
+    == Tally { in_time: [1, 2, 2], late: 1, missing: 0, repaired: 0, gaps: [0] }
+}
+
+test "a resent packet counts as repaired if it was attended and played" {
+  var playback = Playback.new(Schedule { stripes: 1, packets: 3, playback_delay: 100ms })
+  for number, now in [0s, 200ms, 1h] { _ = playback.receive(0, number, :resent, now) }
+  expect Tally.of(Classroom { ..stayed, late_arrival: 100ms }, playback)
+    == Tally { in_time: [1, 0], late: 1, missing: 0, repaired: 1, gaps: [0] }
 }
 
 test "a stretch of the lecture is as bad as the worst packet that was attended" {
