@@ -2,6 +2,7 @@ import ./lectures { Allowance, School, Storm, repairing_plan, stormy_plan }
 import ./network { Conditions }
 import ./plan { Plan, enroll }
 import ./protocol { Route }
+import ./runs { run_watched }
 import ./schedule { Schedule }
 
 expect average([4, 4, 4]) == "4.00"
@@ -116,7 +117,7 @@ test "in a storm, each printed row agrees with the traffic" (
 
   plan.schedule.packets = each(30, 31, 70)  // A mark is one packet, two or three.
   var arrivals = Arrivals()
-  ended = simulation.run_watched(plan, delivery => {
+  ended = run_watched(plan, delivery => {
     if delivery.envelope.message is :down(:packet(number, route)) {
       _ = arrivals.get_or_insert((delivery.envelope.to, delivery.envelope.stripe, number), Arrival {
         at: delivery.at,

@@ -57,11 +57,12 @@ spec fn keeps_to_capacities(plan: Plan, sent: [Envelope]) -> Bool {
 pub fn run(plan: Plan) -> Simulation {
   claim identical(result.plan, plan)
 
-  run_watched(plan, _ => {})
+  run_filtered(plan, _ => true)
 }
 
-// Shows `watch` each message that reaches a node.
-pub fn run_watched(plan: Plan, watch: fn(Delivery)) -> Simulation {
+// Asks `lets_through` about each message that reaches a node, and drops those that it refuses.
+// Tests use this to watch a run, and to lose a message of their choice.
+pub fn run_filtered(plan: Plan, lets_through: fn(Delivery) -> Bool) -> Simulation {
   claim identical(result.plan, plan)
 
   // Whatever is put on the network keeps to the plan.
@@ -81,11 +82,11 @@ pub fn run_watched(plan: Plan, watch: fn(Delivery)) -> Simulation {
 
   var simulation = Simulation.new(plan)
   for (now, event) in agenda(plan) {
-    simulation.deliver_until(now, watch)
+    simulation.deliver_until(now, lets_through)
     simulation.perform(event, now)
   }
 
-  simulation.deliver_until(none, watch)
+  simulation.deliver_until(none, lets_through)
   simulation
 }
 
@@ -167,11 +168,11 @@ fn Simulation.perform(edit self, event: Event, now: Duration) {
   }
 }
 
-fn Simulation.deliver_until(edit self, until: Duration?, watch: fn(Delivery)) {
-  while @network.next(until) is some(delivery) { @deliver(delivery, watch) }
+fn Simulation.deliver_until(edit self, until: Duration?, lets_through: fn(Delivery) -> Bool) {
+  while @network.next(until) is some(delivery) { @deliver(delivery, lets_through) }
 }
 
-fn Simulation.deliver(edit self, delivery: Delivery, watch: fn(Delivery)) {
+fn Simulation.deliver(edit self, delivery: Delivery, lets_through: fn(Delivery) -> Bool) {
   Delivery { at: now, envelope } = delivery
   if not @is_present(envelope.to, now) { return }
 
@@ -180,7 +181,7 @@ fn Simulation.deliver(edit self, delivery: Delivery, watch: fn(Delivery)) {
     return
   }
 
-  watch(delivery)
+  if not lets_through(delivery) { return }
   replies = if envelope.to == institute_id {
     @institute.receive(envelope, now)
   } else {

@@ -5,14 +5,8 @@ import ./network { Conditions }
 import ./plan { Departure, Manner, enroll }
 import ./playback { Fate }
 import ./protocol { Message, Route, watcher }
+import ./runs { could_connect, run_watched, total_resent, traffic }
 import ./schedule { Schedule }
-
-// How many centers a tree could hold at the end, if every place were used.
-fn could_connect(plan: Plan, stripe: Stripe) -> Int {
-  staying = plan.classrooms.filter(room => room.departure is none)
-  relayed = staying.filter(room => room.stripe == stripe).sum(room => room.capacity)
-  min(staying.size, plan.feeds + relayed)
-}
 
 test "every place is used, and each connected center plays its whole stripe" (school: School) {
   plan = calm_plan(school, 1)
@@ -349,23 +343,16 @@ test "a classroom waits out as many as eleven newcomers that displace each other
   expect gone_dark(plan).is_empty()
 }
 
-// The run of this plan in which one message never arrives, up to the last beat or packet.
+// The run of this plan in which one message never arrives.
 fn run_without(plan: Plan, lost: Delivery) -> Simulation {
-  var simulation = Simulation.new(plan), is_lost = false
-  for (now, event) in agenda(plan) {
-    while simulation.network.next(now) is some(delivery) {
-      if delivery == lost {
-        is_lost = true
-      } else {
-        simulation.deliver(delivery, _ => {})
-      }
-    }
-
-    simulation.perform(event, now)
-  }
+  var is_lost = false
+  ended = run_filtered(plan, delivery => {
+    if delivery == lost { is_lost = true }
+    delivery != lost
+  })
 
   expect is_lost
-  simulation
+  ended
 }
 
 // Loses each of these messages in turn, and returns those that cost some center its only stripe.
@@ -501,18 +488,6 @@ test "in a storm, the traffic keeps the rules and agrees with what's played" (
       })
     }
   }
-}
-
-fn total_resent(ended: Simulation) -> Int {
-  ended.institute.relays.sum(relay => relay.resent)
-    + ended.centers.sum(center => center.relay.resent)
-}
-
-// Everything that's delivered in a run, in order.
-fn traffic(plan: Plan) -> List<Delivery> {
-  var deliveries = List<Delivery>()
-  _ = run_watched(plan, delivery => deliveries.push(delivery))
-  deliveries
 }
 
 test "with no allowance, a run is the one without repair" (school: School, storm: Storm) {
