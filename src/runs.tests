@@ -12,6 +12,18 @@ pub fn run_watched(plan: Plan, watch: fn(Delivery)) -> Simulation {
   })
 }
 
+// The run of this plan in which one message never arrives.
+pub fn run_without(plan: Plan, lost: Delivery) -> Simulation {
+  var is_lost = false
+  ended = run_filtered(plan, delivery => {
+    if delivery == lost { is_lost = true }
+    delivery != lost
+  })
+
+  expect is_lost
+  ended
+}
+
 // Everything that's delivered in a run, in order.
 pub fn traffic(plan: Plan) -> List<Delivery> {
   var deliveries = List<Delivery>()

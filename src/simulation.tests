@@ -1,11 +1,12 @@
 import ./lectures {
-  Allowance, Capacities, Capacity, School, Storm, calm_plan, repairing_plan, stormy_plan,
+  Allowance, Capacities, Capacity, Millis, School, Storm, Volunteer, arrival_plan, calm_plan,
+  crowded_plan, one_packet_plan, one_stripe_plan, repairing_plan, slow_plan, stormy_plan,
 }
 import ./network { Conditions }
 import ./plan { Departure, Manner, enroll }
 import ./playback { Fate }
 import ./protocol { Message, Route, watcher }
-import ./runs { could_connect, run_watched, total_resent, traffic }
+import ./runs { could_connect, run_watched, run_without, total_resent, traffic }
 import ./schedule { Schedule }
 
 test "every place is used, and each connected center plays its whole stripe" (school: School) {
@@ -43,16 +44,6 @@ test "packets from too far down a chain are late" {
   ended = run(plan)
   expect ended.connected(0).map(id => ended.center(id).playback.fates[0])
     == [Fate.played, :played, :late, :late].map(fate => List.filled(10, fate))
-}
-
-// A lecture of 100ms, with no time for its one tree to form first.
-fn one_packet_plan(capacities: Capacities, latency: Duration) -> Plan {
-  Plan {
-    ..calm_plan(School { stripes: 1, feeds: 1, capacities, seed: 1 }, 1),
-    schedule: Schedule { stripes: 1, packets: 1, playback_delay: 1s },
-    lead_in: 0s,
-    conditions: Conditions { min_latency: latency, max_latency: latency, loss: 0.0 },
-  }
 }
 
 test "the trees are as they were when the lecture ended, and not at its last packet" {
@@ -128,15 +119,6 @@ test "one departure interrupts only the stripe that it relayed" (
 }
 
 type SlowMillis = Int where 100 <= it <= 2000
-
-// Like a calm plan, but a message can take much longer than a beat, or hardly any time.
-fn slow_plan(school: School, longest: Duration) -> Plan {
-  var plan = calm_plan(school, 60)
-  plan.lead_in = 60s
-  plan.schedule.playback_delay = longest * school.capacities.size
-  plan.conditions = Conditions { min_latency: 1ms, max_latency: longest, loss: 0.0 }
-  plan
-}
 
 test "on a slow network, nobody gives up on a neighbor that's still there" (seed: u64) {
   school = School { stripes: 2, feeds: 1, capacities: [3, 3, 2, 2, 0], seed }
@@ -222,36 +204,25 @@ test "a strong latecomer displaces a weak relay, which then hangs under it" (see
   for center in ended.centers { expect center.playback.fates[0][19] == :played }
 }
 
-type Millis = Int where 2 <= it <= 2000
 type Watchers = Int where 0 <= it <= 8
 
-// Has some centers arrive when the trees are quiet, and returns each center and stripe that went
-// dark. The lecture begins as they arrive, and lasts until the trees are quiet again.
-fn lost_to_arrival(
-  school: School,
-  newcomers: [NodeId],
-  longest: Duration,
-) -> List<(NodeId, Stripe)> {
-  var plan = slow_plan(school, longest)
-  plan.lead_in = 6s + longest * 60
-  plan.schedule.packets = (3s + longest * 30).ms() / 100
-  for id in newcomers { plan.classrooms[id - 1].late_arrival = 0s }
-  gone_dark(plan)
-}
-
-// Each center and stripe that was connected as the lecture began, but didn't play its last packet.
-fn gone_dark(plan: Plan) -> List<(NodeId, Stripe)> {
+// Each center and stripe that was connected as the lecture began, but ends up disconnected or
+// doesn't play the last packet. If `lost` is given, that message never arrives.
+fn gone_dark(plan: Plan, lost: Delivery? = none) -> List<(NodeId, Stripe)> {
+  // The trees freeze when a lecture ends, so one of no packets shows them as they are at the start.
   before = run(Plan { ..plan, schedule: Schedule { ..plan.schedule, packets: 0 } })
-  ended = run(plan)
+  ended = if lost is some(message) { run_without(plan, message) } else { run(plan) }
 
-  var lost = List<(NodeId, Stripe)>()
+  var dark = List<(NodeId, Stripe)>()
   for stripe in 0..plan.schedule.stripes {
+    connected = ended.connected(stripe)
     for id in before.connected(stripe) {
-      if ended.center(id).playback.fates[stripe].last() != Fate.played { lost.push((id, stripe)) }
+      has_played = ended.center(id).playback.fates[stripe].last() == Fate.played
+      if not (connected.has(id) and has_played) { dark.push((id, stripe)) }
     }
   }
 
-  lost
+  dark
 }
 
 test "whoever had a stripe has it again after one center arrives" (
@@ -263,7 +234,7 @@ test "whoever had a stripe has it again after one center arrives" (
   // The extra watchers make it likely that some are waiting for a place.
   relays = school.capacities.first_items(8)
   crowded = School { ..school, capacities: relays + List.filled(watchers, Capacity(0)) }
-  expect lost_to_arrival(crowded, [1 + Int(pick) % relays.size], longest * 1ms).is_empty()
+  expect gone_dark(arrival_plan(crowded, [1 + Int(pick) % relays.size], longest * 1ms)).is_empty()
 }
 
 // Messages overtake each other in only a few runs, so this tries many seeds on the smallest trees.
@@ -272,7 +243,7 @@ test "a displaced watcher or relay keeps its stripe, in whatever order the messa
   longest = each(5ms, 300ms, 2s)
   for seed in 1..=100 {
     school = School { stripes: 1, feeds: 1, capacities, seed: u64(seed) }
-    expect lost_to_arrival(school, [1], longest).is_empty()
+    expect gone_dark(arrival_plan(school, [1], longest)).is_empty()
   }
 }
 
@@ -280,37 +251,12 @@ test "a displaced watcher keeps its stripe when a stronger newcomer takes its ke
   longest = each(5ms, 300ms, 2s)
   for seed in 1..=100 {
     school = School { stripes: 1, feeds: 1, capacities: [1, 1, 0, 0, 0, 0], seed: u64(seed) }
-    expect lost_to_arrival(school, [1, 2], longest).is_empty()
+    expect gone_dark(arrival_plan(school, [1, 2], longest)).is_empty()
   }
 }
 
-type RelayCapacity = Int where 1 <= it <= 3
-data Volunteer { capacity: RelayCapacity, is_trusted: Bool }
 type Residents = List<Volunteer> where it.size <= 3
 type Newcomers = List<Volunteer> where 2 <= it.size <= 8
-
-// One stripe, which is quiet until the newcomers arrive at 0s. It has three watchers too many even
-// with them, so a classroom that loses hold of its place is unlikely to find another.
-fn crowded_plan(
-  newcomers: [Volunteer],
-  residents: [Volunteer],
-  longest: Duration,
-  seed: u64,
-) -> Plan {
-  relays = newcomers + residents
-  watchers = List.filled(relays.sum(relay => relay.capacity - 1) + 4, Size(0))
-  var classrooms = enroll(relays.map(relay => Size(relay.capacity)) + watchers, 1)
-  for at, relay in relays { classrooms[at].is_trusted = relay.is_trusted }
-  for at in 0..newcomers.size { classrooms[at].late_arrival = 0s }
-  Plan {
-    schedule: Schedule { stripes: 1, packets: (3s + longest * 40).ms() / 100, playback_delay: 1m },
-    feeds: 1,
-    classrooms,
-    lead_in: 3s + longest * 30,
-    conditions: Conditions { min_latency: 1ms, max_latency: longest, loss: 0.0 },
-    seed,
-  }
-}
 
 test "whoever had a stripe has it again after several relays arrive" (
   newcomers: Newcomers,
@@ -336,29 +282,11 @@ test "a classroom keeps its stripe however the messages of a few unequal newcome
 // places back one round trip apart, with the classroom last.
 test "a classroom waits out as many as eleven newcomers that displace each other in turn" {
   count = each(2, 5, 11)
-  var plan = crowded_plan([], [], 1s, 1)
+  capacities = List.filled_by(count, at => Size(at + 1)) + List.filled(60, Size(0))
+  var plan = one_stripe_plan(capacities, 1s, 1)
   plan.conditions.min_latency = 1s
-  plan.classrooms = enroll(List.filled_by(count, at => Size(at + 1)) + List.filled(60, Size(0)), 1)
   for at in 0..count { plan.classrooms[at].late_arrival = beat * at }
   expect gone_dark(plan).is_empty()
-}
-
-// The run of this plan in which one message never arrives.
-fn run_without(plan: Plan, lost: Delivery) -> Simulation {
-  var is_lost = false
-  ended = run_filtered(plan, delivery => {
-    if delivery == lost { is_lost = true }
-    delivery != lost
-  })
-
-  expect is_lost
-  ended
-}
-
-// Loses each of these messages in turn, and returns those that cost some center its only stripe.
-fn costly_losses(plan: Plan, messages: [Delivery]) -> List<Delivery> {
-  before = run(Plan { ..plan, schedule: Schedule { ..plan.schedule, packets: 0 } }).connected(0)
-  messages.filter(lost => not Set.of(run_without(plan, lost).connected(0)).has_all(Set.of(before)))
 }
 
 test "after one arrival, a watcher or a relay gets its stripe back whichever message is lost" {
@@ -367,7 +295,7 @@ test "after one arrival, a watcher or a relay gets its stripe back whichever mes
   longest = each(5ms, 60ms, 250ms)
   plan = crowded_plan([Volunteer { capacity: 1, is_trusted: true }], residents, longest, 1)
   unsettled = traffic(plan).filter(delivery => 0s <= delivery.at <= beat * 2 + longest * 4)
-  expect costly_losses(plan, unsettled) == []
+  expect unsettled.filter(lost => not gone_dark(plan, lost).is_empty()) == []
 }
 
 test "no lost message to, from or about a newcomer costs anyone a stripe" (
@@ -384,7 +312,7 @@ test "no lost message to, from or about a newcomer costs anyone a stripe" (
     else => delivery.envelope.from == 1 or delivery.envelope.to == 1
   })
 
-  expect costly_losses(plan, about_newcomer.first_items(16)) == []
+  expect about_newcomer.first_items(16).filter(lost => not gone_dark(plan, lost).is_empty()) == []
 }
 
 test "a place that's kept for a center that has crashed goes to one that was waiting" (seed: u64) {
@@ -411,7 +339,7 @@ test "a trusted relay ends up above larger ones, whether or not it arrives late"
 test "a trusted latecomer that can feed nobody costs nobody a stripe" (seed: u64) {
   capacities: Capacities = each([0, 0], [0, 1, 0], [0, 2, 0])
   school = School { stripes: 1, feeds: 1, capacities, seed, trust: [true] }
-  expect lost_to_arrival(school, [1], 50ms).is_empty()
+  expect gone_dark(arrival_plan(school, [1], 50ms)).is_empty()
 }
 
 // A center only ever hangs under a node that has sent it an advert, so this covers every moment.
