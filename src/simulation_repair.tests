@@ -148,3 +148,27 @@ test "in a storm, each request and each resent packet keeps the rules" (
   expect spent.values().sum() <= total_resent(ended)
   if is_all_delivered { expect spent.values().sum() == total_resent(ended) }
 }
+
+// The test above has just one latency, so all of a beat's requests arrive together. Here they're
+// spread over the beat, with a packet sent among them, and they ask for more than the allowance.
+test "the institute's allowance lasts a whole beat, however its requests are spread" (seed: u64) {
+  var plan = calm_plan(School { stripes: 1, feeds: 1, capacities: [0, 0, 0, 0, 0, 0], seed }, 30)
+  plan.feeds = 6
+  plan.conditions = Conditions { min_latency: 10ms, max_latency: 150ms, loss: 20.0 }
+  plan.repair = 1
+
+  // A center waits a round trip before it asks again, so a resent packet answers its latest
+  // request.
+  var asked_at = Map<(NodeId, PacketNumber), Duration>()
+  var resent_by_beat = Map<Int, Int>()
+  _ = run_watched(plan, delivery => {
+    Envelope { from, to, message, .. } = delivery.envelope
+    if message is :repair(numbers) {
+      for number in numbers { asked_at[(from, number)] = delivery.at }
+    } else if message is :down(:packet(number, :resent)) {
+      resent_by_beat.increment(asked_at[(to, number)].micros().ceil_div(200_000))
+    }
+  })
+
+  expect resent_by_beat.values().max() == 1
+}
