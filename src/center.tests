@@ -1,20 +1,5 @@
-import ./protocol { Displaced, Route, ToChild, ToParent }
-import ./strengths { trusted, untrusted }
-
-const two_stripes = Schedule { stripes: 2, packets: 10, playback_delay: 1s }
-const timing = Timing { round_trip: 100ms }
-
-fn up(from: NodeId, to: NodeId, stripe: Stripe, message: ToParent) -> Envelope {
-  Envelope { from, to, stripe, message: :up(message) }
-}
-
-fn down(from: NodeId, to: NodeId, stripe: Stripe, take message: ToChild) -> Envelope {
-  Envelope { from, to, stripe, message: :down(message) }
-}
-
-fn request(from: NodeId, to: NodeId, stripe: Stripe, take numbers: List<Size>) -> Envelope {
-  Envelope { from, to, stripe, message: :repair(numbers) }
-}
+import ./nodes { down, request, timing, trusted, two_stripes, untrusted, up }
+import ./protocol { Displaced, Route, ToChild }
 
 // Center 7, which relays stripe 1 to center 8, and gets both stripes from the institute.
 fn relaying_center(allowance: Size = 0) -> Center {

@@ -1,9 +1,7 @@
-import ./strengths { untrusted }
-
-const two_stripes = Schedule { stripes: 2, packets: 10, playback_delay: 1s }
+import ./nodes { request, timing, two_stripes, untrusted, up }
 
 fn Institute.hear_ask(edit self, from: Size, stripe: Size, capacity: Size) {
-  _ = @receive(Envelope { from, to: 0, stripe, message: :up(:ask(1, untrusted(capacity))) }, 0s)
+  _ = @receive(up(from, 0, stripe, :ask(1, untrusted(capacity))), 0s)
 }
 
 fn Institute.fed(self) -> List<(Size, Size)> { @broadcast(0).map(sent => (sent.stripe, sent.to)) }
@@ -14,7 +12,6 @@ test "the institute feeds the strongest few in each stripe, while it hears from 
   institute.hear_ask(1, 1, 0)
   expect institute.fed() == [(0, 3), (0, 4), (1, 1)]
 
-  timing = Timing { round_trip: 100ms }
   expect institute.tick(timing, 200ms).size == 3
   expect institute.tick(timing, 900ms).size == 3
   expect institute.tick(timing, 901ms).is_empty()
@@ -29,7 +26,7 @@ fn Institute.hear_request(
   take numbers: List<PacketNumber>,
   now: Duration,
 ) -> List<PacketNumber> {
-  @receive(Envelope { from, to: 0, stripe, message: :repair(numbers) }, now).map(sent => {
+  @receive(request(from, 0, stripe, numbers), now).map(sent => {
     :down(:packet(number, :resent)) = sent.message else panic("that isn't a resent packet")
     expect sent.to == from and sent.stripe == stripe
     number

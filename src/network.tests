@@ -1,15 +1,9 @@
+import ./nodes { down }
+
 // Sends a thousand messages at 1s, each to a different center, and returns what arrives.
 fn deliveries(loss: Percent, seed: u64) -> List<Delivery> {
   var network = Network.new(Conditions { min_latency: 10ms, max_latency: 60ms, loss }, seed)
-  network.send(
-    List.filled_by(1000, to => Envelope {
-      from: 0,
-      to,
-      stripe: 0,
-      message: :down(:packet(0, :live)),
-    }),
-    1s,
-  )
+  network.send(List.filled_by(1000, to => down(0, to, 0, :packet(0, :live))), 1s)
   expect network.next(1009ms) is none
 
   var arrived = List<Delivery>()

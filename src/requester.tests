@@ -1,7 +1,5 @@
+import ./nodes { timing }
 import ./schedule { Schedule }
-
-// A message takes at most 50ms.
-const timing = Timing { round_trip: 100ms }
 
 // A lecture of ten packets, of which these have come.
 fn holding(numbers: [PacketNumber]) -> Playback {
