@@ -177,7 +177,7 @@ pub fn Center.receive(edit self, envelope: Envelope, now: Duration) -> List<Enve
   }
 }
 
-// Call this once each beat.
+// Tends the trees. Call this once each beat, until they freeze.
 pub fn Center.tick(edit self, timing: Timing, now: Duration) -> List<Envelope> {
   claim is_parent_only_in(@relay.stripe, result)
   claim every sent in result { sent.from == @relay.id }
@@ -214,8 +214,9 @@ pub fn Center.tick(edit self, timing: Timing, now: Duration) -> List<Envelope> {
   sent
 }
 
-// Renews the allowance, and asks for what's overdue. Call this once each beat, after `tick`, and go
-// on after the lecture has ended.
+// Renews the allowance, and asks for what's overdue. With repair, call this once each beat up to
+// the last deadline. It comes after `tick`, so that it doesn't ask a parent that has just been
+// dropped.
 pub fn Center.tick_repair(edit self, timing: Timing, now: Duration) -> List<Envelope> {
   claim @relay.spent == 0 and @relay.resent == old @relay.resent
   claim @relay.children == old @relay.children and @relay.kept == old @relay.kept

@@ -95,7 +95,8 @@ fn Institute.can_resend(self, number: PacketNumber, now: Duration) -> Bool {
   number < @schedule.packets and sent_at(number) < now <= @schedule.deadline(number)
 }
 
-// Call this once each beat, even after the lecture has ended.
+// With repair, call this once each beat up to the last deadline. Any other call would let it resend
+// more than its allowance.
 pub fn Institute.renew_allowance(edit self) {
   claim every stripe, before in old @relays {
     after = @relays[stripe]
@@ -105,7 +106,7 @@ pub fn Institute.renew_allowance(edit self) {
   for edit relay in @relays { relay.renew_allowance() }
 }
 
-// Call this once each beat.
+// Tends the trees. Call this once each beat, until they freeze.
 pub fn Institute.tick(edit self, timing: Timing, now: Duration) -> List<Envelope> {
   claim advertises_only([institute_id], result)
   claim every sent in result {

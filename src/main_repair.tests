@@ -4,7 +4,7 @@ import ./main { quick, with_tool }
 
 // ## During the lecture
 
-test "--repair 0 repairs nothing, and is reported in the new form" with scenarios {
+test "--repair 0 repairs nothing, and is reported with repair's columns" with scenarios {
   with_tool(() => {
     school = "--centers 2 --stripes 2 --capacity 1"
     expect run_command("{school} {quick} --delay 2s --repair 0 --crash 1=1s") == CommandResult {

@@ -17,17 +17,16 @@ pub data Child {
   heard_at: Duration,
 }
 
-// What a relay decides to do about a request for a place.
+// What a relay decides to do about a seeker, and why.
 type Verdict =
-  // The seeker is the child at this position, and its advert may have been lost.
-  | renew(child: Size)
-  | ignore  // The seeker is a child, and this is an old request that was overtaken.
-  | admit  // A place is free, or is kept for the seeker.
-  | displace(Place)  // The seeker is stronger than the center that has this place.
-  | send_after_taker(untold: Size)  // The place that was kept for it went in this displacement.
-  | refer  // There's no place here, but there may be one further down.
-  | ask_later  // There's a place, but the relay is cut off.
-  | refuse
+  | renew(child: Size)              // it's this child, whose advert may have been lost
+  | ignore                          // it's a child, and this old request was overtaken
+  | admit                           // a place is free, or is kept for it
+  | displace(Place)                 // it's stronger than the center that has this place
+  | send_after_taker(untold: Size)  // its kept place was taken, in this displacement
+  | refer                           // there's no place here, but there may be one further down
+  | ask_later                       // there's a place, but the relay is cut off
+  | refuse                          // it's an ancestor, or the relay is full and cut off
 
 // A position in a relay's children, or in its kept places.
 type Place = fed(Size) | kept(Size)

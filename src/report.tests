@@ -60,7 +60,7 @@ data Arrival { at: Duration, route: Route }
 type Arrivals = Map<(NodeId, Stripe, Int), Arrival>
 
 // The words of a center's row, up to its note. This is worked out from the traffic and the rules in
-// NOTES.md, and uses none of the report's code.
+// README.md and NOTES.md, and uses none of the report's code.
 fn expected_row(plan: Plan, id: NodeId, arrivals: Arrivals, resent: Size) -> Text {
   room = plan.classrooms[id - 1]
   stripes = plan.schedule.stripes

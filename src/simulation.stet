@@ -141,6 +141,9 @@ fn Simulation.perform(edit self, event: Event, now: Duration) {
   match event {
     :broadcast(number) => {
       sent = @institute.broadcast(number)
+
+      // run_filtered claims that whatever is sent keeps to the capacities. The institute counts its
+      // copies by its children, so these steps lead the prover from there to the plan's feeds.
       prove every stripe in 0..@institute.relays.size {
         sent.count(other => other.stripe == stripe) <= @plan.feeds
       }
@@ -176,7 +179,7 @@ fn Simulation.deliver(edit self, delivery: Delivery, lets_through: fn(Delivery) 
   Delivery { at: now, envelope } = delivery
   if not @is_present(envelope.to, now) { return }
 
-  // Once the trees are frozen, only the last packets run down them.
+  // Once the trees are frozen, only packets and requests for them are delivered.
   if now > @plan.freeze_time() and envelope.message is not (:down(:packet(_, _)) | :repair(_)) {
     return
   }
