@@ -43,3 +43,10 @@ uneven="--centers 100 --length 2m --loss 1 --max-latency 300ms --repair 100"
 expect_lines 1 '^Classrooms with no gap: 0 of 100$'
 "$PROGRAM" $uneven --delay 4s > out
 expect_lines 1 '^Classrooms with no gap: 100 of 100$'
+
+# Trusting small centers makes classrooms late, as README.md warns.
+mixed="--centers 300 --capacity 6,4,1 --repair 0"
+"$PROGRAM" $mixed > out
+expect_lines 1 '^Classrooms with no gap: 300 of 300$'
+"$PROGRAM" $mixed $(seq -f '--trust %g' 3 3 300) > out
+expect_lines 1 '^Classrooms with no gap: 148 of 300$'
